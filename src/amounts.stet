@@ -1,0 +1,42 @@
+// Exact weights and sums of money, and how they are read from text.
+
+// A weight, in whichever unit the carcass was bought.
+pub type SignedWeight = Decimal(3)
+pub type Weight = SignedWeight where it >= 0
+
+pub type SignedMoney = Decimal(2)
+pub type Money = SignedMoney where it >= 0
+
+// Returns none for anything but a plain number that fits exactly. Nothing is rounded.
+pub fn read_weight(text: Str) -> Weight? {
+  if not is_plain_number(text) { return none }
+  Weight.of(try SignedWeight.read(text))
+}
+
+// Returns none for anything but a plain number of whole cents that fits.
+pub fn read_money(text: Str) -> Money? {
+  if not is_plain_number(text) { return none }
+  Money.of(try SignedMoney.read(text))
+}
+
+// The library also reads signs and exponents, which on a cutting sheet can only be typing slips.
+fn is_plain_number(text: Str) -> Bool { text.bytes.all(byte => byte.is_digit() or byte == '.') }
+
+test "plain numbers are read exactly" {
+  expect read_weight("12") == 12 and read_weight(".5") == 0.5 and read_weight("0.001") == 0.001
+  expect read_money("0") == 0 and read_money("944.88") == 944.88 and read_money("1.500") == 1.5
+}
+
+test "a number is never rounded" {
+  expect read_weight("1.0005") is none
+  expect read_money("1.005") is none
+}
+
+test "anything else is refused" {
+  text = each("", ".", "-1", "+1", "1e3", "1,200", "1.2.3", "1 2", "$5", "99999999999999999999")
+  expect read_weight(text) is none and read_money(text) is none
+}
+
+test "what is printed reads back the same" (weight: Weight, money: Money) {
+  expect read_weight("{weight}") == weight and read_money("{money}") == money
+}
