@@ -1,0 +1,143 @@
+// Follows the carcass's weight as it is cut up and ground.
+import ./amounts { Weight }
+
+pub data Piece { name: Text, weight: Weight }
+
+// One cut or grind. It uses up all of each source, and leaves the pieces in their place.
+pub data Step { sources: List<Text>, pieces: List<Piece>, drip: Weight = 0 }
+
+// Where one step's weight went.
+pub data Balance { sources: Weight, pieces: Weight, drip: Weight, unexplained: Weight }
+
+pub type Refusal =
+  | not_on_hand(Text)
+  | named_twice(Text)
+  | pieces_too_heavy(sources: Weight)
+  | drip_too_heavy(missing: Weight)
+
+// What there is of the carcass now. Pieces with the same name are pooled, as trim is in a bin.
+pub type Stock {
+  pub readonly purchased: Weight,
+  pub readonly on_hand: Map<Text, Weight>,
+  pub readonly drip: Weight = 0,
+  pub readonly unexplained: Weight = 0,
+}
+  // All of the weight is somewhere, and none of it is in two places.
+  claim @on_hand.values().sum() + @drip + @unexplained == @purchased
+
+// The name of the only piece that there is before the first step.
+pub const carcass = "carcass"
+
+pub fn Stock.new(purchased: Weight) -> Stock {
+  claim result.purchased == purchased and result.on_hand.get(carcass) == purchased
+
+  var on_hand = Map<Text, Weight>()
+  on_hand[carcass] = purchased
+  Stock { purchased, on_hand }
+}
+
+pub fn Stock.weight_of(self, name: Str) -> Weight { @on_hand.get(name) else 0 }
+
+// Accounts for the weight of a step's sources, or refuses a step that would add weight.
+fn balance(sources: Weight, pieces: [Piece], drip: Weight) -> Balance {
+  claim fails == (pieces.sum(piece => piece.weight) + drip > sources)
+  claim if succeeds {
+    result.sources == sources
+      and result.drip == drip
+      and result.pieces == pieces.sum(piece => piece.weight)
+      and result.unexplained == sources - result.pieces - drip
+  }
+
+  // Counting down can't overflow, however heavy the pieces are said to be.
+  var missing = sources
+  for piece in pieces {
+    if piece.weight > missing { fail Refusal.pieces_too_heavy(sources) }
+    missing -= piece.weight
+  }
+
+  if drip > missing { fail Refusal.drip_too_heavy(missing) }
+  Balance { sources, pieces: sources - missing, drip, unexplained: missing - drip }
+}
+
+// Whether each source is on hand, and is named only once.
+spec fn Stock.can_supply(self, sources: [Text]) -> Bool {
+  every at, name in sources { @on_hand.has(name) and not sources[..at].has(name) }
+}
+
+// Returns the weight that a step would use up.
+fn Stock.weigh(self, sources: [Text]) -> Weight {
+  claim succeeds == @can_supply(sources)
+  claim if succeeds { result == sources.sum(name => @weight_of(name)) }
+
+  var total: Weight = 0, seen = Set<Text>()
+  for at, name in sources {
+    invariant total == sources[..at].sum(source => @weight_of(source))
+    invariant every source: Text { seen.has(source) == sources[..at].has(source) }
+    invariant @can_supply(sources[..at])
+
+    weight = @on_hand.get(name) else fail Refusal.not_on_hand(name)
+    if not seen.add(name) { fail Refusal.named_twice(name) }
+    total += weight
+  }
+
+  total
+}
+
+// Carries out a step. One that's refused changes nothing.
+pub fn Stock.apply(edit self, step: Step) -> Balance {
+  claim @purchased == old @purchased
+  claim if fails { identical(self, old self) }
+
+  // A step is refused just when it uses what isn't there, or would make weight out of nothing.
+  spec used = step.sources.sum(name => (old self).weight_of(name))
+  spec made = step.pieces.sum(piece => piece.weight)
+  claim succeeds == ((old self).can_supply(step.sources) and made + step.drip <= used)
+
+  // The sources are gone, the pieces are added, and everything else stays as it was.
+  claim if succeeds {
+    every name: Text {
+      @weight_of(name)
+        == (if step.sources.has(name) { 0 } else { (old self).weight_of(name) })
+          + weight_named(step.pieces, name)
+    }
+  }
+
+  claim if succeeds {
+    @drip == old @drip + step.drip
+      and result.unexplained == used - made - step.drip
+      and @unexplained == old @unexplained + result.unexplained
+  }
+
+  outcome = balance(@weigh(step.sources), step.pieces, step.drip)
+  remove_all(edit @on_hand, step.sources)
+  add_all(edit @on_hand, step.pieces)
+  @drip += outcome.drip
+  @unexplained += outcome.unexplained
+  outcome
+}
+
+fn remove_all(edit on_hand: Map<Text, Weight>, names: [Text]) {
+  claim every name: Text {
+    on_hand.get(name) == if names.has(name) { none } else { (old on_hand).get(name) }
+  }
+
+  claim if every at, name in names { not names[..at].has(name) } {
+    on_hand.values().sum() + names.sum(name => (old on_hand).get(name) else 0)
+      == (old on_hand).values().sum()
+  }
+
+  for name in names { _ = on_hand.swap_remove(name) }
+}
+
+fn add_all(edit on_hand: Map<Text, Weight>, pieces: [Piece]) {
+  claim on_hand.values().sum() == (old on_hand).values().sum() + pieces.sum(piece => piece.weight)
+  claim every name: Text {
+    (on_hand.get(name) else 0) == ((old on_hand).get(name) else 0) + weight_named(pieces, name)
+  }
+
+  for piece in pieces { on_hand.get_or_insert(piece.name, 0) += piece.weight }
+}
+
+spec fn weight_named(pieces: [Piece], name: Text) -> amounts.SignedWeight {
+  pieces.sum(piece => if piece.name == name { piece.weight } else { 0 })
+}

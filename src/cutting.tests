@@ -1,0 +1,52 @@
+fn step(sources: List<Text>, pieces: [(Str, Weight)], drip: Weight = 0) -> Step {
+  Step { sources, pieces: pieces.map(((name, weight)) => Piece { name, weight }), drip }
+}
+
+// A carcass of 100, cut into a loin of 60, a leg of 30 and 10 of trim.
+fn broken_down() -> Stock {
+  var stock = Stock(100)
+  _ = stock.apply(step(["carcass"], [("loin", 60), ("leg", 30), ("trim", 10)]))
+  stock
+}
+
+test "weight that is missing beyond the drip is unexplained" {
+  var stock = broken_down()
+  expect stock.apply(step(["loin"], [("chops", 57)], drip: 1))
+    == Balance { sources: 60, pieces: 57, drip: 1, unexplained: 2 }
+  expect stock.drip == 1 and stock.unexplained == 2
+}
+
+test "trim from several cuts is pooled, and only the ground meat counts" {
+  var stock = broken_down()
+  _ = stock.apply(step(["loin"], [("chops", 50), ("trim", 6), ("fat", 4)]))
+  expect stock.weight_of("trim") == 16
+  _ = stock.apply(step(["trim", "fat"], [("mince", 20)]))
+  expect stock.on_hand == Map<Text, Weight>.of_pairs([("leg", 30), ("chops", 50), ("mince", 20)])
+}
+
+test "a piece may keep its source's name" {
+  var stock = broken_down()
+  _ = stock.apply(step(["trim"], [("mince", 7), ("trim", 3)]))
+  expect stock.weight_of("trim") == 3
+}
+
+test "a source can't be used twice" {
+  var stock = broken_down()
+  expect stock.apply(step(["carcass"], [("loin", 1)])) fails :not_on_hand("carcass")
+  expect stock.apply(step(["trim", "trim"], [("mince", 20)])) fails :named_twice("trim")
+}
+
+test "pieces and drip may equal their source, but not outweigh it" {
+  var stock = broken_down()
+  expect stock.apply(step(["leg"], [("a", 15), ("b", 15.001)])) fails :pieces_too_heavy(30)
+  expect stock.apply(step(["leg"], [("a", 29)], drip: 1.001)) fails :drip_too_heavy(1)
+  expect stock.apply(step(["leg"], [("a", 29)], drip: 1)).unexplained == 0
+}
+
+test "pieces too heavy to add up are refused like any others" {
+  heaviest: Weight = 9_223_372_036_854_775.807
+  var stock = Stock(heaviest)
+  expect stock.apply(step(["carcass"], [("a", heaviest), ("b", heaviest)])) fails :pieces_too_heavy(
+    _
+  )
+}
