@@ -1,0 +1,106 @@
+// Spreads the purchase cost over what is left after cutting, by sales value.
+import ./amounts { Money, Weight }
+import ./cutting { Piece, Stock }
+
+pub type Fate = sold(price: Money) | discarded
+
+// One entry of the price list. Its line orders the products, and so settles ties.
+pub data Listing { line: Int, fate: Fate }
+
+pub data Product { name: Text, weight: Weight, price: Money, cost: Money = 0 }
+
+// Waste has no cost field, so it can't carry any.
+pub data Costing { products: List<Product>, waste: List<Piece> }
+
+pub type Refusal = no_price(Text) | no_sales_value | too_large
+
+// Weight times price, unrounded, in thousandths of a cent.
+spec fn sales_value(product: Product) -> Int { product.weight.units * product.price.units }
+
+// Whether each product's cost is less than a cent away from its exact share of `cost`.
+spec fn is_proportional(products: [Product], cost: Money) -> Bool {
+  total = products.sum(product => sales_value(product))
+  every product in products {
+    -total < product.cost.units * total - cost.units * sales_value(product) < total
+  }
+}
+
+// Sorts what's on hand into products and waste. The products have no cost yet.
+fn classify(on_hand: Map<Text, Weight>, prices: Map<Text, Listing>) -> Costing {
+  claim succeeds == every name, _ in on_hand { prices.has(name) }
+  claim if succeeds { result.weight() == on_hand.values().sum() }
+  claim if succeeds { result.follows(on_hand, prices) }
+
+  var products = List<Product>(), waste = List<Piece>()
+  for name, weight in on_hand {
+    listing = prices.get(name) else fail Refusal.no_price(name)
+    match listing.fate {
+      :sold(price) => products.push(Product { name, weight, price })
+      :discarded => waste.push(Piece { name, weight })
+    }
+  }
+
+  products.sort_by(product => prices.get(product.name)?.line else panic("it was listed above"))
+  waste.sort_by(piece => prices.get(piece.name)?.line else panic("it was listed above"))
+  Costing { products, waste }
+}
+
+spec fn Costing.weight(self) -> amounts.SignedWeight {
+  @products.sum(product => product.weight) + @waste.sum(piece => piece.weight)
+}
+
+// Whether every product and all waste is on hand at that weight, and is treated as it's listed.
+spec fn Costing.follows(self, on_hand: Map<Text, Weight>, prices: Map<Text, Listing>) -> Bool {
+  (every product in @products {
+    on_hand.get(product.name) == product.weight
+      and prices.get(product.name) is some(listing)
+      and listing.fate == :sold(product.price)
+  })
+    and (every piece in @waste {
+      on_hand.get(piece.name) == piece.weight
+        and prices.get(piece.name) is some(listing)
+        and listing.fate is :discarded
+    })
+}
+
+// Returns the products with their costs. Each share is rounded down, and the spare cents go to
+// those that lost most by that, or to the earlier of two that lost the same.
+fn share_cost(products: [Product], cost: Money) -> List<Product> {
+  claim succeeds
+    == (products.sum(product => sales_value(product)) > 0
+      and every product in products { sales_value(product) <= Int.max_value() })
+  claim if succeeds { result.sum(product => product.cost) == cost }
+  claim if succeeds { is_proportional(result, cost) }
+  claim if succeeds {
+    result.size == products.size
+      and every at, product in result { product == Product { ..products[at], cost: product.cost } }
+  }
+
+  var values = List<Int>()
+  for product in products {
+    values.push(product.weight.units.checked_mul(product.price.units) else fail Refusal.too_large)
+  }
+
+  shares = amounts.SignedMoney(cost).split_by_weights(values) else fail Refusal.no_sales_value
+  List.filled_by(products.size, at => Product { ..products[at], cost: shares[at] })
+}
+
+pub fn allocate(stock: Stock, prices: Map<Text, Listing>, cost: Money) -> Costing {
+  claim if succeeds {
+    result.weight() + stock.drip + stock.unexplained == stock.purchased
+  }
+
+  claim if succeeds { result.follows(stock.on_hand, prices) }
+  claim if succeeds { result.products.sum(product => product.cost) == cost }
+  claim if succeeds { is_proportional(result.products, cost) }
+
+  // No product costs more than the carcass, and one that brings in nothing costs nothing.
+  claim if succeeds {
+    every product in result.products {
+      product.cost <= cost and if product.weight == 0 or product.price == 0 { product.cost == 0 }
+    }
+  }
+
+  Costing { products, waste } = classify(stock.on_hand, prices)
+  Costing { products: share_cost(products, cost), waste }
+}

@@ -1,0 +1,46 @@
+// Cuts a carcass into these pieces, and lists their prices in the same order.
+fn cost_pieces(pieces: [(Str, Weight, Fate)], cost: Money) -> Costing {
+  var stock = Stock(1000), prices = Map<Text, Listing>(), made = List<Piece>()
+  for line, (name, weight, fate) in pieces {
+    prices[name] = Listing { line, fate }
+    made.insert(0, Piece { name, weight })  // The order of cutting shouldn't matter.
+  }
+
+  _ = stock.apply(cutting.Step { sources: ["carcass"], pieces: made })
+  allocate(stock, prices, cost)
+}
+
+fn costs(pieces: [(Str, Weight, Fate)], cost: Money) -> Text {
+  cost_pieces(pieces, cost).products.map(product => "{product.name} {product.cost}").join(", ")
+}
+
+test "cost follows sales value, and waste carries none" {
+  costing =
+    cost_pieces([("steak", 10, :sold(30)), ("bone", 50, :discarded), ("mince", 20, :sold(5))], 200)
+  expect costing.products == [
+    Product { name: "steak", weight: 10, price: 30, cost: 150 },
+    Product { name: "mince", weight: 20, price: 5, cost: 50 },
+  ]
+  expect costing.waste == [Piece { name: "bone", weight: 50 }]
+}
+
+test "a spare cent goes to the largest remainder, and then to the first in the price list" {
+  expect costs([("a", 1, :sold(1)), ("b", 2, :sold(1))], 1) == "a 0.33, b 0.67"
+  expect costs([("c", 1, :sold(1)), ("a", 1, :sold(1)), ("b", 1, :sold(1))], 1)
+    == "c 0.34, a 0.33, b 0.33"
+}
+
+test "sales values aren't rounded before the cost is shared" {
+  expect costs([("a", 0.001, :sold(0.01)), ("b", 0.003, :sold(0.01))], 100) == "a 25.00, b 75.00"
+}
+
+test "a product that is given away gets no spare cent" {
+  expect costs([("free", 9, :sold(0)), ("a", 1, :sold(1)), ("b", 1, :sold(1))], 0.01)
+    == "free 0.00, a 0.01, b 0.00"
+}
+
+test "what can't be costed is refused" {
+  expect allocate(Stock(10), Map(), 5) fails :no_price("carcass")
+  expect costs([("bone", 1, :discarded), ("free", 1, :sold(0))], 5) fails :no_sales_value
+  expect costs([("gold", 1000, :sold(90_000_000_000_000_000))], 5) fails :too_large
+}
