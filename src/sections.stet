@@ -1,0 +1,55 @@
+// Splits a file into headings and the `name = value` entries below them.
+import unicode
+
+// A mistake in the file, worded for whoever wrote it. It has no line if it's about the whole file.
+pub data Problem { line: Int?, message: Text }
+
+pub data Entry { line: Int, name: Text, value: Text }
+pub data Section { line: Int, heading: Text, entries: List<Entry> = [] }
+
+pub fn split(text: Str) -> List<Section> {
+  var sections = List<Section>()
+  for index, typed in text.lines() {
+    line = index + 1
+    content = tidy(typed.cut('#').0)
+    if content.is_empty() { continue }
+
+    if content.cut('=') is (name, some(value)) {
+      edit section = sections.last()
+        else fail Problem { line, message: `expected a heading first, such as "purchase:"` }
+      if name.is_blank() { fail Problem { line, message: `expected a name before "="` } }
+      section.entries.push(Entry { line, name: name.trim(), value: value.trim() })
+    } else {
+      heading = content.strip_suffix(":") else fail Problem {
+        line,
+        message: `expected "name = value", or a heading that ends with ":"`,
+      }
+
+      sections.push(Section { line, heading: heading.trim() })
+    }
+  }
+
+  sections
+}
+
+// Leaves one plain space between words, so that spacing never tells two names apart.
+fn tidy(text: Str) -> Text { unicode.words(text).join(" ") }
+
+test "comments, blank lines, spacing and line endings don't matter" {
+  expect split("\u{feff}# Lamb\r\n\r\ncut  leg :\r\n\tleg\u{a0} steak=2 # thick\r\nprices:") == [
+    Section {
+      line: 3,
+      heading: "cut leg",
+      entries: [Entry { line: 4, name: "leg steak", value: "2" }],
+    },
+    Section { line: 5, heading: "prices" },
+  ]
+}
+
+test "a line that is neither a heading nor an entry is refused" {
+  expect split("loin = 2") fails Problem { line: 1, .. }
+  expect split("cut leg:\n{each("loin 2", "= 2", "loin: 2", "rib #109 = 2")}") fails Problem {
+    line: 2,
+    ..,
+  }
+}
