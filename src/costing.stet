@@ -18,7 +18,7 @@ pub type Refusal = no_price(Text) | no_sales_value | too_large
 spec fn sales_value(product: Product) -> Int { product.weight.units * product.price.units }
 
 // Whether each product's cost is less than a cent away from its exact share of `cost`.
-spec fn is_proportional(products: [Product], cost: Money) -> Bool {
+pub spec fn is_proportional(products: [Product], cost: Money) -> Bool {
   total = products.sum(product => sales_value(product))
   every product in products {
     -total < product.cost.units * total - cost.units * sales_value(product) < total

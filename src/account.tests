@@ -1,0 +1,63 @@
+// Settles a purchase of 10 lb for 50.00. The lines given start at line 5.
+fn settle_lines(lines: Str) -> Account {
+  settle(sheet.read("purchase:\nunit = lb\nweight = 10\ncost = 50\n{lines}"))
+}
+
+fn problem_in(lines: Str) -> Text {
+  _ = settle_lines(lines) catch problem {
+    return if problem.line is some(line) { "{line}: {problem.message}" } else { problem.message }
+  }
+
+  "no problem"
+}
+
+test "a section that was divided isn't sold, even if it has a price" {
+  account = settle_lines("""
+    cut carcass:
+      loin = 9
+      drip = 0.25
+    cut loin:
+      chops = 8
+      drip = 0.5
+    prices:
+      loin = 5
+      chops = 7
+    """)
+  expect account.costing.products
+    == [costing.Product { name: "chops", weight: 8, price: 7, cost: 50 }]
+  expect account.drip == 0.75 and account.unexplained == 1.25
+}
+
+test "a carcass may be sold whole" {
+  expect settle_lines("prices:\ncarcass = 6").costing.products[0].cost == 50
+}
+
+test "a source has to be on hand" {
+  expect problem_in("cut loin:\ncut carcass:\nloin = 1")
+    == `5: there is no piece called "loin" above this line`
+  expect problem_in("cut carcass:\ntrim = 1\ngrind trim:\ngrind trim:")
+    == `8: "trim" was already used up on line 7`
+  expect problem_in("cut carcass + Carcass:") == `5: "carcass" is named twice as a source`
+}
+
+test "a step can't add weight" {
+  expect problem_in("cut carcass:\na = 5\nb = 5.001")
+    == "5: the pieces weigh 10.001 lb, but their source is only 10.000 lb"
+  expect problem_in("cut carcass:\na = 9000000000000000\nb = 9000000000000000")
+    == "5: the pieces weigh too much to add up, but their source is only 10.000 lb"
+  expect problem_in("cut carcass:\na = 9.5\ndrip = 0.6")
+    == "5: the drip is 0.600 lb, but the pieces leave only 0.500 lb of their source"
+}
+
+test "trim that is cut after the grinding still needs a price" {
+  steps = "cut carcass:\ntrim = 1\nleg = 9\ngrind trim:\nmince = 1\ncut leg:\ntrim = 9\n"
+  expect problem_in("{steps}prices:\nmince = 4")
+    == `10: "trim" is left after cutting, so it needs a price or "discard" under "prices:"`
+}
+
+test "the cost needs something to carry it" {
+  expect problem_in("prices:\ncarcass = {each("discard", "0")}")
+    == "nothing has any sales value, so nothing can carry the cost"
+  expect problem_in("prices:\ncarcass = 90000000000000000")
+    == "a sales value is too large to work out"
+}
