@@ -1,0 +1,118 @@
+// Lays an account out as text. Rounding here is only for display, and never affects a cost.
+import printf
+import unicode
+import ./account { Account }
+import ./amounts { SignedMoney, SignedWeight, Weight }
+import ./costing { Product }
+import ./sections { Problem }
+import ./sheet { Purchase, Sheet }
+
+type Percent = Decimal(1)
+
+pub fn render(written: Sheet, settled: Account) -> Text {
+  purchase = written.purchase
+  unit = purchase.unit.name
+  var parts: List<Text> = [
+    "Bought {purchase.weight} {unit} for {purchase.cost}\n",
+    product_table(settled.costing.products, unit),
+    weight_table(settled, purchase),
+  ]
+
+  if not written.steps.is_empty() { parts.push(step_table(written, settled)) }
+  unused = unused_prices(written, settled)
+  if not unused.is_empty() {
+    parts.push("Prices not used: {printf.replace_control_chars(unused.join(", "))}\n")
+  }
+
+  parts.join("\n")
+}
+
+// The totals add up the rows as they're printed, so that they can be checked by hand.
+fn product_table(products: [Product], unit: Str) -> Text {
+  var rows: List<List<Text>> = [
+    ["Product", unit, "Price/{unit}", "Sales value", "Cost", "Cost/{unit}"],
+  ]
+  var total_value: SignedMoney = 0
+  for product in products {
+    value = SignedMoney(product.price).mul(SignedWeight(product.weight), :half_up)
+      else fail too_large("a sales value")
+    total_value = total_value.checked_add(value) else fail too_large("the total sales value")
+    rows.push([
+      product.name,
+      "{product.weight}",
+      "{product.price}",
+      "{value}",
+      "{product.cost}",
+      unit_cost(product),
+    ])
+  }
+
+  total_weight = products.sum(product => product.weight)
+  total_cost = products.sum(product => product.cost)
+  rows.push(["Total", "{total_weight}", "", "{total_value}", "{total_cost}"])
+  format(rows)
+}
+
+fn unit_cost(product: Product) -> Text {
+  if product.weight == 0 { return "-" }
+  cost = SignedMoney(product.cost)
+      .mul_div_decimal(SignedWeight(1), SignedWeight(product.weight), :half_up)
+    else fail too_large("the cost of \"{product.name}\" by weight")
+  "{cost}"
+}
+
+fn weight_table(settled: Account, purchase: Purchase) -> Text {
+  var uses_of_weight = List<(Text, SignedWeight)>()
+  uses_of_weight.push(("Products", settled.costing.products.sum(product => product.weight)))
+  for piece in settled.costing.waste { uses_of_weight.push(("Waste: {piece.name}", piece.weight)) }
+  uses_of_weight.push(("Drip", settled.drip))
+  uses_of_weight.push(("Unexplained", settled.unexplained))
+  uses_of_weight.push(("Total", uses_of_weight.sum(((_, weight)) => weight)))
+
+  var rows: List<List<Text>> = [["Weight", purchase.unit.name, "Yield"]]
+  for (label, weight) in uses_of_weight {
+    rows.push([label, "{weight}", percent_of(weight, purchase.weight)])
+  }
+
+  format(rows)
+}
+
+fn percent_of(part: SignedWeight, whole: Weight) -> Text {
+  percent = Percent(100).mul_div(part.units, whole.units, :half_up)
+    else panic("the purchase weighs something, and no part of it weighs more")
+  "{percent}%"
+}
+
+// Shows which step any unexplained weight went missing in.
+fn step_table(written: Sheet, settled: Account) -> Text {
+  var rows: List<List<Text>> = [["Step", "Line", "Source", "Pieces", "Drip", "Unexplained"]]
+  for at, next in written.steps {
+    balance = settled.balances[at]
+    rows.push([
+      "{next.verb.name} {next.step.sources.join(" + ")}",
+      "{next.line}",
+      "{balance.sources}",
+      "{balance.pieces}",
+      "{balance.drip}",
+      "{balance.unexplained}",
+    ])
+  }
+
+  format(rows)
+}
+
+fn unused_prices(written: Sheet, settled: Account) -> List<Text> {
+  sold = Set.of(settled.costing.products.map(product => product.name))
+  written.prices.filter_map((name, listing) => {
+    if listing.fate is :sold(_) and not sold.has(name) { some(name) } else { none }
+  })
+}
+
+// Every table has a column of names, and then up to five of numbers.
+fn format(rows: [List<Text>]) -> Text {
+  unicode.format_table(rows, [:left, :right, :right, :right, :right, :right])
+}
+
+fn too_large(what: Str) -> Problem {
+  Problem { line: none, message: "{what} is too large to work out" }
+}
