@@ -50,7 +50,7 @@ fn product_table(products: [Product], unit: Str) -> Text {
   total_weight = products.sum(product => product.weight)
   total_cost = products.sum(product => product.cost)
   rows.push(["Total", "{total_weight}", "", "{total_value}", "{total_cost}"])
-  format(rows)
+  named_rows(rows)
 }
 
 fn unit_cost(product: Product) -> Text {
@@ -74,7 +74,7 @@ fn weight_table(settled: Account, purchase: Purchase) -> Text {
     rows.push([label, "{weight}", percent_of(weight, purchase.weight)])
   }
 
-  format(rows)
+  named_rows(rows)
 }
 
 fn percent_of(part: SignedWeight, whole: Weight) -> Text {
@@ -83,22 +83,23 @@ fn percent_of(part: SignedWeight, whole: Weight) -> Text {
   "{percent}%"
 }
 
-// Shows which step any unexplained weight went missing in.
+// Shows which step any unexplained weight went missing in. The heading comes last, where a grind
+// of many sources doesn't widen every other row.
 fn step_table(written: Sheet, settled: Account) -> Text {
-  var rows: List<List<Text>> = [["Step", "Line", "Source", "Pieces", "Drip", "Unexplained"]]
+  var rows: List<List<Text>> = [["Line", "Source", "Pieces", "Drip", "Unexplained", "Step"]]
   for at, next in written.steps {
     balance = settled.balances[at]
     rows.push([
-      "{next.verb.name} {next.step.sources.join(" + ")}",
       "{next.line}",
       "{balance.sources}",
       "{balance.pieces}",
       "{balance.drip}",
       "{balance.unexplained}",
+      "{next.verb.name} {next.step.sources.join(" + ")}",
     ])
   }
 
-  format(rows)
+  unicode.format_table(rows, [:right, :right, :right, :right, :right, :left])
 }
 
 fn unused_prices(written: Sheet, settled: Account) -> List<Text> {
@@ -108,8 +109,8 @@ fn unused_prices(written: Sheet, settled: Account) -> List<Text> {
   })
 }
 
-// Every table has a column of names, and then up to five of numbers.
-fn format(rows: [List<Text>]) -> Text {
+// Formats a column of names, and then up to five of numbers.
+fn named_rows(rows: [List<Text>]) -> Text {
   unicode.format_table(rows, [:left, :right, :right, :right, :right, :right])
 }
 

@@ -16,10 +16,10 @@ Drip             0.400    1.8%
 Unexplained      0.300    1.3%
 Total           22.400  100.0%
 
-Step              Line  Source  Pieces   Drip  Unexplained
-cut carcass          7  22.400  22.000  0.250        0.150
-cut shoulder        13   7.600   7.550  0.050        0.000
-cut middle          19   7.100   6.950  0.000        0.150
-grind trim + fat    26   3.300   3.200  0.100        0.000
+Line  Source  Pieces   Drip  Unexplained  Step
+   7  22.400  22.000  0.250        0.150  cut carcass
+  13   7.600   7.550  0.050        0.000  cut shoulder
+  19   7.100   6.950  0.000        0.150  cut middle
+  26   3.300   3.200  0.100        0.000  grind trim + fat
 
 Prices not used: shoulder
