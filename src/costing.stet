@@ -30,9 +30,15 @@ fn classify(on_hand: Map<Text, Weight>, prices: Map<Text, Listing>) -> Costing {
   claim succeeds == every name, _ in on_hand { prices.has(name) }
   claim if succeeds { result.weight() == on_hand.values().sum() }
   claim if succeeds { result.follows(on_hand, prices) }
+  claim if succeeds { result.lists_each_once(on_hand) }
 
   var products = List<Product>(), waste = List<Piece>()
   for name, weight in on_hand {
+    invariant every other: Text {
+      products.count(product => product.name == other) + waste.count(piece => piece.name == other)
+        == if on_hand.has(other) and not _rest.has(other) { 1 } else { 0 }
+    }
+
     listing = prices.get(name) else fail Refusal.no_price(name)
     match listing.fate {
       :sold(price) => products.push(Product { name, weight, price })
@@ -47,6 +53,13 @@ fn classify(on_hand: Map<Text, Weight>, prices: Map<Text, Listing>) -> Costing {
 
 spec fn Costing.weight(self) -> amounts.SignedWeight {
   @products.sum(product => product.weight) + @waste.sum(piece => piece.weight)
+}
+
+spec fn Costing.lists_each_once(self, on_hand: Map<Text, Weight>) -> Bool {
+  every name, _ in on_hand {
+    @products.count(product => product.name == name) + @waste.count(piece => piece.name == name)
+      == 1
+  }
 }
 
 // Whether every product and all waste is on hand at that weight, and is treated as it's listed.
@@ -91,6 +104,7 @@ pub fn allocate(stock: Stock, prices: Map<Text, Listing>, cost: Money) -> Costin
   }
 
   claim if succeeds { result.follows(stock.on_hand, prices) }
+  claim if succeeds { result.lists_each_once(stock.on_hand) }
   claim if succeeds { result.products.sum(product => product.cost) == cost }
   claim if succeeds { is_proportional(result.products, cost) }
 
