@@ -20,3 +20,18 @@
 5. The products' costs add up to what I paid, to the cent, and waste carries none.
 6. Each product's cost is in proportion to its weight times its price, to within a cent.
 7. A file with a mistake gets a message and no report. No number of mine is rounded as it's read.
+
+## Other rules
+- Only the first mistake found is reported, with its line if it has one.
+- The purchase must weigh more than 0. A piece, a price and the purchase cost may be 0. A product
+  that weighs 0 shows "-" as its cost by weight.
+- The purchase and the prices may come anywhere in the sheet. There is one purchase, and there may
+  be several `prices:` sections, but a name is listed only once.
+- `cut` and `grind` do the same thing, and either may name one source or several.
+- Several `drip` lines in one step add up. A step with no pieces loses its source as unexplained,
+  apart from its drip.
+- A name can't contain `+`, `=` or `#`, and a piece can't be called `drip`. Names that differ only
+  in case or spacing are the same, and are shown as first spelled. The purchase is always `carcass`.
+- Products and waste are shown in the order of the price list.
+- The total sales value is the sum of the rounded values above it.
+- Control characters in names are replaced or escaped when they are printed.

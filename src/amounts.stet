@@ -1,6 +1,7 @@
 // Exact weights and sums of money, and how they are read from text.
 
-// A weight, in whichever unit the carcass was bought.
+// A weight is in whichever unit the carcass was bought. The signed types are for arithmetic, since
+// the library's Decimal methods don't take a type with a range.
 pub type SignedWeight = Decimal(3)
 pub type Weight = SignedWeight where it >= 0
 
