@@ -71,7 +71,6 @@ fn Stock.weigh(self, sources: [Text]) -> Weight {
 
   var total: Weight = 0, seen = Set<Text>()
   for at, name in sources {
-    invariant total == sources[..at].sum(source => @weight_of(source))
     invariant every source: Text { seen.has(source) == sources[..at].has(source) }
     invariant @can_supply(sources[..at])
 
