@@ -6,6 +6,8 @@ pub data Piece { name: Text, weight: Weight }
 // One cut or grind. It uses up all of each source, and leaves the pieces in their place.
 pub data Step { sources: List<Text>, pieces: List<Piece>, drip: Weight = 0 }
 
+pub spec fn Step.makes(self, name: Text) -> Bool { @pieces.any(piece => piece.name == name) }
+
 // Where one step's weight went.
 pub data Balance { sources: Weight, pieces: Weight, drip: Weight, unexplained: Weight }
 
@@ -30,6 +32,7 @@ pub const carcass = "carcass"
 
 pub fn Stock.new(purchased: Weight) -> Stock {
   claim result.purchased == purchased and result.on_hand.get(carcass) == purchased
+  claim every name, _ in result.on_hand { name == carcass }
 
   var on_hand = Map<Text, Weight>()
   on_hand[carcass] = purchased
@@ -92,7 +95,15 @@ pub fn Stock.apply(edit self, step: Step) -> Balance {
   spec made = step.pieces.sum(piece => piece.weight)
   claim succeeds == ((old self).can_supply(step.sources) and made + step.drip <= used)
 
-  // The sources are gone, the pieces are added, and everything else stays as it was.
+  // The sources are gone, the pieces are added, and everything else stays as it was. This takes two
+  // claims, since a piece that weighs nothing is still on hand, and can be priced or cut.
+  claim if succeeds {
+    every name: Text {
+      @on_hand.has(name)
+        == (step.makes(name) or ((old self).on_hand.has(name) and not step.sources.has(name)))
+    }
+  }
+
   claim if succeeds {
     every name: Text {
       @weight_of(name)
@@ -102,9 +113,14 @@ pub fn Stock.apply(edit self, step: Step) -> Balance {
   }
 
   claim if succeeds {
-    @drip == old @drip + step.drip
+    result.sources == used
+      and result.pieces == made
+      and result.drip == step.drip
       and result.unexplained == used - made - step.drip
-      and @unexplained == old @unexplained + result.unexplained
+  }
+
+  claim if succeeds {
+    @drip == old @drip + step.drip and @unexplained == old @unexplained + result.unexplained
   }
 
   outcome = balance(@weigh(step.sources), step.pieces, step.drip)
@@ -130,6 +146,10 @@ fn remove_all(edit on_hand: Map<Text, Weight>, names: [Text]) {
 
 fn add_all(edit on_hand: Map<Text, Weight>, pieces: [Piece]) {
   claim on_hand.values().sum() == (old on_hand).values().sum() + pieces.sum(piece => piece.weight)
+  claim every name: Text {
+    on_hand.has(name) == ((old on_hand).has(name) or pieces.any(piece => piece.name == name))
+  }
+
   claim every name: Text {
     (on_hand.get(name) else 0) == ((old on_hand).get(name) else 0) + weight_named(pieces, name)
   }

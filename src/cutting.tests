@@ -36,6 +36,15 @@ test "a source can't be used twice" {
   expect stock.apply(step(["trim", "trim"], [("mince", 20)])) fails :named_twice("trim")
 }
 
+test "a piece that weighs nothing is on hand until it is used up" {
+  var stock = broken_down()
+  _ = stock.apply(step(["trim"], [("fat", 0)]))
+  expect stock.on_hand.get("fat") == 0 and not stock.on_hand.has("trim")
+  expect stock.apply(step(["fat"], []))
+    == Balance { sources: 0, pieces: 0, drip: 0, unexplained: 0 }
+  expect stock.apply(step(["fat"], [])) fails :not_on_hand("fat")
+}
+
 test "pieces and drip may equal their source, but not outweigh it" {
   var stock = broken_down()
   expect stock.apply(step(["leg"], [("a", 15), ("b", 15.001)])) fails :pieces_too_heavy(30)
