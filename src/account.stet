@@ -1,14 +1,82 @@
 // Works through a sheet from top to bottom, and says where it is wrong if it can't be costed.
-import ./amounts { Weight }
+import ./amounts { SignedWeight, Weight }
 import ./costing { Costing }
-import ./cutting { Balance, Stock }
+import ./cutting { Balance, Step, Stock }
 import ./sections { Problem }
 import ./sheet { Sheet }
 
 // Where the whole purchase went. There is a balance for each of the sheet's steps.
 pub data Account { costing: Costing, drip: Weight, unexplained: Weight, balances: List<Balance> }
 
+// The spec functions here say what a sheet means from its own lines alone, without a Stock.
+
+// Whether there is a piece of this name once the first `done` steps have been taken.
+spec fn is_left(written: Sheet, done: Int, name: Text) -> Bool {
+  step = written.steps.get(done - 1)?.step else return name == cutting.carcass
+  step.makes(name) or (is_left(written, done - 1, name) and not step.sources.has(name))
+}
+
+// What all the pieces of this name weigh once the first `done` steps have been taken.
+spec fn weight_left(written: Sheet, done: Int, name: Text) -> SignedWeight {
+  step = written.steps.get(done - 1)?.step
+    else return if name == cutting.carcass { written.purchase.weight } else { 0 }
+  kept = if step.sources.has(name) { 0 } else { weight_left(written, done - 1, name) }
+  kept + cutting.weight_named(step.pieces, name)
+}
+
+// What a step's sources weigh when its turn comes.
+spec fn source_weight(written: Sheet, at: Int, step: Step) -> SignedWeight {
+  step.sources.sum(name => weight_left(written, at, name))
+}
+
+// Whether a step's sources are all there and named once, and its pieces and drip fit in them.
+spec fn is_possible(written: Sheet, at: Int) -> Bool {
+  step = written.steps.get(at)?.step else return false
+  (every place, name in step.sources {
+    is_left(written, at, name) and not step.sources[..place].has(name)
+  }) and step.pieces.sum(piece => piece.weight) + step.drip <= source_weight(written, at, step)
+}
+
+spec fn is_balance_of(written: Sheet, at: Int, balance: Balance) -> Bool {
+  step = written.steps.get(at)?.step else return false
+  balance.sources == source_weight(written, at, step)
+    and balance.pieces == step.pieces.sum(piece => piece.weight)
+    and balance.drip == step.drip
+    and balance.unexplained == balance.sources - balance.pieces - balance.drip
+}
+
+// Whether a Stock holds just what the first `done` steps leave.
+spec fn is_stock_after(written: Sheet, done: Int, stock: Stock) -> Bool {
+  stock.purchased == written.purchase.weight
+    and (every name: Text { stock.on_hand.has(name) == is_left(written, done, name) })
+    and (every name: Text { stock.weight_of(name) == weight_left(written, done, name) })
+}
+
+spec fn times_listed(costed: Costing, name: Text) -> Int {
+  costed.products.count(product => product.name == name)
+    + costed.waste.count(piece => piece.name == name)
+}
+
+// Whether a step uses this piece up, and neither it nor a later one makes another of that name.
+spec fn is_used_up_by(written: Sheet, at: Int, name: Text) -> Bool {
+  user = written.steps.get(at) else return false
+  user.step.sources.has(name)
+    and every later in at..written.steps.size { not written.steps[later].step.makes(name) }
+}
+
+proof fn stays_gone(written: Sheet, at: Int, name: Text, done: Int) {
+  require is_used_up_by(written, at, name), at < done <= written.steps.size
+
+  about is_used_up_by(written, at, name), is_left(written, done, name)
+  claim not is_left(written, done, name)
+
+  decreases done
+
+  if done > at + 1 { stays_gone(written, at, name, done - 1) }
+}
+
 pub fn settle(written: Sheet) -> Account {
+  spec step_count = written.steps.size
   claim if succeeds {
     result.costing.products.sum(product => product.weight)
         + result.costing.waste.sum(piece => piece.weight)
@@ -33,14 +101,68 @@ pub fn settle(written: Sheet) -> Account {
     result.unexplained == result.balances.sum(balance => balance.unexplained)
   }
 
-  claim if succeeds { result.balances.size == written.steps.size }
+  // A sheet with a source that is outweighed, used up or named twice gets no account.
+  claim if succeeds {
+    every at in 0..step_count { is_possible(written, at) }
+  }
+
+  claim if succeeds { result.balances.size == step_count }
+  claim if succeeds {
+    every at, balance in result.balances { is_balance_of(written, at, balance) }
+  }
+
+  // The products and the waste are just what the steps leave, at the sheet's prices.
+  claim if succeeds {
+    every name: Text {
+      times_listed(result.costing, name) == if is_left(written, step_count, name) { 1 } else { 0 }
+    }
+  }
+
+  claim if succeeds {
+    every product in result.costing.products {
+      product.weight == weight_left(written, step_count, product.name)
+        and written.prices.get(product.name)?.fate == :sold(product.price)
+    }
+  }
+
+  claim if succeeds {
+    every piece in result.costing.waste {
+      piece.weight == weight_left(written, step_count, piece.name)
+        and written.prices.get(piece.name)?.fate == :discarded
+    }
+  }
+
+  // A section that was divided is never sold or thrown away as well, and is never cut again.
+  claim if succeeds {
+    every at in 0..step_count {
+      every name: Text {
+        if is_used_up_by(written, at, name) {
+          times_listed(result.costing, name) == 0 and every later in at + 1..step_count {
+            not written.steps[later].step.sources.has(name)
+          }
+        }
+      }
+    }
+  }
 
   var stock = Stock(written.purchase.weight), balances = List<Balance>()
   for at, next in written.steps {
+    invariant balances.size == at
+    invariant is_stock_after(written, at, stock)
+    invariant every earlier in 0..at { is_possible(written, earlier) }
+    invariant every earlier, balance in balances { is_balance_of(written, earlier, balance) }
+    invariant stock.drip == written.steps[..at].sum(each_step => each_step.step.drip)
+    invariant stock.unexplained == balances.sum(balance => balance.unexplained)
+
+    prove next.step.sources.sum(name => stock.weight_of(name))
+      == source_weight(written, at, next.step)
     balance = stock.apply(next.step) catch refusal {
+      prove not is_possible(written, at)
       fail Problem { line: next.line, message: explain_step(refusal, written, at) }
     }
 
+    prove is_possible(written, at)
+    prove is_balance_of(written, at, balance)
     balances.push(balance)
   }
 
@@ -73,7 +195,7 @@ fn explain_step(refusal: cutting.Refusal, written: Sheet, at: Size) -> Text {
 }
 
 fn describe_total(pieces: [cutting.Piece], unit: Str) -> Text {
-  var total: amounts.SignedWeight = 0
+  var total: SignedWeight = 0
   for piece in pieces {
     total = total.checked_add(piece.weight) else return "too much to add up"
   }

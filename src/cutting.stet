@@ -157,6 +157,6 @@ fn add_all(edit on_hand: Map<Text, Weight>, pieces: [Piece]) {
   for piece in pieces { on_hand.get_or_insert(piece.name, 0) += piece.weight }
 }
 
-spec fn weight_named(pieces: [Piece], name: Text) -> amounts.SignedWeight {
+pub spec fn weight_named(pieces: [Piece], name: Text) -> amounts.SignedWeight {
   pieces.sum(piece => if piece.name == name { piece.weight } else { 0 })
 }
