@@ -52,6 +52,20 @@ spec fn is_stock_after(written: Sheet, done: Int, stock: Stock) -> Bool {
     and (every name: Text { stock.weight_of(name) == weight_left(written, done, name) })
 }
 
+// Whether all that's left is listed, some of it has a sales value, and no sales value overflows.
+spec fn can_be_costed(written: Sheet) -> Bool {
+  done = written.steps.size
+  (every name: Text {
+    if is_left(written, done, name) { written.prices.has(name) }
+  })
+    and (any name, listing in written.prices {
+      listing.value_of(weight_left(written, done, name)) > 0
+    })
+    and (every name, listing in written.prices {
+      listing.value_of(weight_left(written, done, name)) <= Int.max_value()
+    })
+}
+
 spec fn times_listed(costed: Costing, name: Text) -> Int {
   costed.products.count(product => product.name == name)
     + costed.waste.count(piece => piece.name == name)
@@ -101,9 +115,16 @@ pub fn settle(written: Sheet) -> Account {
     result.unexplained == result.balances.sum(balance => balance.unexplained)
   }
 
-  // A sheet with a source that is outweighed, used up or named twice gets no account.
-  claim if succeeds {
-    every at in 0..step_count { is_possible(written, at) }
+  // A sheet is refused just when a source is outweighed, missing or named twice, or what is left
+  // can't be costed.
+  claim succeeds
+    == ((every at in 0..step_count { is_possible(written, at) }) and can_be_costed(written))
+
+  // The first step that is wrong is the one whose line is given.
+  claim every at, next in written.steps {
+    if not is_possible(written, at) and every earlier in 0..at { is_possible(written, earlier) } {
+      fails Problem(problem) and problem.line == next.line
+    }
   }
 
   claim if succeeds { result.balances.size == step_count }

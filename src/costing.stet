@@ -17,6 +17,14 @@ pub type Refusal = no_price(Text) | no_sales_value | too_large
 // Weight times price, unrounded, in thousandths of a cent.
 spec fn sales_value(product: Product) -> Int { product.weight.units * product.price.units }
 
+// What a piece would sell for as it's listed, in the same units.
+pub spec fn Listing.value_of(self, weight: amounts.SignedWeight) -> Int {
+  match @fate {
+    :sold(price) => weight.units * price.units
+    :discarded => 0
+  }
+}
+
 // Whether each product's cost is less than a cent away from its exact share of `cost`.
 pub spec fn is_proportional(products: [Product], cost: Money) -> Bool {
   total = products.sum(product => sales_value(product))
@@ -99,6 +107,14 @@ fn share_cost(products: [Product], cost: Money) -> List<Product> {
 }
 
 pub fn allocate(stock: Stock, prices: Map<Text, Listing>, cost: Money) -> Costing {
+  // It takes a listing for every piece, something that sells, and no sales value that overflows.
+  claim succeeds
+    == ((every name, _ in stock.on_hand { prices.has(name) })
+      and (any name, listing in prices { listing.value_of(stock.weight_of(name)) > 0 })
+      and (every name, listing in prices {
+        listing.value_of(stock.weight_of(name)) <= Int.max_value()
+      }))
+
   claim if succeeds {
     result.weight() + stock.drip + stock.unexplained == stock.purchased
   }
@@ -116,5 +132,21 @@ pub fn allocate(stock: Stock, prices: Map<Text, Listing>, cost: Money) -> Costin
   }
 
   Costing { products, waste } = classify(stock.on_hand, prices)
+  prove every product in products {
+    prices.get(product.name) is some(listing)
+      and listing.value_of(stock.weight_of(product.name)) == sales_value(product)
+  }
+
+  prove every name, listing in prices {
+    if listing.value_of(stock.weight_of(name)) > 0 {
+      any product in products {
+        product.name == name and sales_value(product) == listing.value_of(stock.weight_of(name))
+      }
+    }
+  }
+
+  prove (products.sum(product => sales_value(product)) > 0)
+    == any product in products { sales_value(product) > 0 }
+
   Costing { products: share_cost(products, cost), waste }
 }

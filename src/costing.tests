@@ -44,3 +44,10 @@ test "what can't be costed is refused" {
   expect costs([("bone", 1, :discarded), ("free", 1, :sold(0))], 5) fails :no_sales_value
   expect costs([("gold", 1000, :sold(90_000_000_000_000_000))], 5) fails :too_large
 }
+
+test "the largest sales value and cost that fit are still shared exactly" {
+  dearest: Money = 92_233_720_368_547_758.07
+  expect costs([("a", 0.001, :sold(dearest)), ("b", 0.001, :sold(dearest))], dearest)
+    == "a 46116860184273879.04, b 46116860184273879.03"
+  expect costs([("a", 0.002, :sold(46_116_860_184_273_879.04))], 5) fails :too_large
+}
