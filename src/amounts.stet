@@ -1,4 +1,5 @@
 // Exact weights and sums of money, and how they are read from text.
+import decimal
 
 // A weight is in whichever unit the carcass was bought. The signed types are for arithmetic, since
 // the library's Decimal methods don't take a type with a range.
@@ -8,14 +9,19 @@ pub type Weight = SignedWeight where it >= 0
 pub type SignedMoney = Decimal(2)
 pub type Money = SignedMoney where it >= 0
 
-// Returns none for anything but a plain number that fits exactly. Nothing is rounded.
+// Returns none for anything but a plain number that fits exactly. Nothing is rounded, since
+// `decimal.read` is proved to give a number's exact value or none.
 pub fn read_weight(text: Str) -> Weight? {
+  claim if result is some(weight) { decimal.read(text, 3) == weight.units }
+
   if not is_plain_number(text) { return none }
   Weight.of(try SignedWeight.read(text))
 }
 
 // Returns none for anything but a plain number of whole cents that fits.
 pub fn read_money(text: Str) -> Money? {
+  claim if result is some(money) { decimal.read(text, 2) == money.units }
+
   if not is_plain_number(text) { return none }
   Money.of(try SignedMoney.read(text))
 }

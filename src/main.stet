@@ -29,6 +29,14 @@ fn report_error(exit_code: u8, message: Str) -> u8 {
 }
 
 fn main() -> u8 {
+  // Nothing is reported until the whole sheet has been found to be right.
+  claim before io.with_stdout(_) { cost_carcass returned _ }
+  claim never uses Stdout except [io.with_stdout, cli.read, cli.report]
+  claim if cost_carcass failed _ { result == 1 }
+  claim if result == 0 {
+    every cost_carcass(_) returned text { io.printed() == text.bytes }
+  }
+
   options = cli.read<Options>("carcass-cost") catch e { return cli.report(e) }
   input = io.reader_or_stdin(options.file.path()).read_all() catch e {
     return report_error(2, "{e}")
