@@ -8,6 +8,13 @@ import ./sheet { Sheet }
 // Where the whole purchase went. There is a balance for each of the sheet's steps.
 pub data Account { costing: Costing, drip: Weight, unexplained: Weight, balances: List<Balance> }
 
+pub spec fn Account.weight(self) -> SignedWeight {
+  @costing.products.sum(product => product.weight)
+    + @costing.waste.sum(piece => piece.weight)
+    + @drip
+    + @unexplained
+}
+
 // The spec functions here say what a sheet means from its own lines alone, without a Stock.
 
 // Whether there is a piece of this name once the first `done` steps have been taken.
@@ -91,13 +98,8 @@ proof fn stays_gone(written: Sheet, at: Int, name: Text, done: Int) {
 
 pub fn settle(written: Sheet) -> Account {
   spec step_count = written.steps.size
-  claim if succeeds {
-    result.costing.products.sum(product => product.weight)
-        + result.costing.waste.sum(piece => piece.weight)
-        + result.drip
-        + result.unexplained
-      == written.purchase.weight
-  }
+  claim never panics
+  claim if succeeds { result.weight() == written.purchase.weight }
 
   claim if succeeds {
     result.costing.products.sum(product => product.cost) == written.purchase.cost
@@ -195,6 +197,8 @@ pub fn settle(written: Sheet) -> Account {
 }
 
 fn explain_step(refusal: cutting.Refusal, written: Sheet, at: Size) -> Text {
+  proved require at < written.steps.size
+
   unit = written.purchase.unit.name
   step = written.steps[at].step
   match refusal {

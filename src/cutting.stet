@@ -69,16 +69,22 @@ spec fn Stock.can_supply(self, sources: [Text]) -> Bool {
 
 // Returns the weight that a step would use up.
 fn Stock.weigh(self, sources: [Text]) -> Weight {
+  claim never panics
   claim succeeds == @can_supply(sources)
   claim if succeeds { result == sources.sum(name => @weight_of(name)) }
 
+  // The sources and the rest add up to what is on hand, so the total can't overflow.
+  spec var rest = SpecMap.of(@on_hand)
   var total: Weight = 0, seen = Set<Text>()
   for at, name in sources {
+    invariant total + rest.entry_list().sum(entry => entry.value) == @on_hand.values().sum()
+    invariant every source: Text { seen.has(source) or rest.get(source) == @on_hand.get(source) }
     invariant every source: Text { seen.has(source) == sources[..at].has(source) }
     invariant @can_supply(sources[..at])
 
     weight = @on_hand.get(name) else fail Refusal.not_on_hand(name)
     if not seen.add(name) { fail Refusal.named_twice(name) }
+    spec rest = rest.without(name)
     total += weight
   }
 
@@ -87,6 +93,7 @@ fn Stock.weigh(self, sources: [Text]) -> Weight {
 
 // Carries out a step. One that's refused changes nothing.
 pub fn Stock.apply(edit self, step: Step) -> Balance {
+  claim never panics
   claim @purchased == old @purchased
   claim if fails { identical(self, old self) }
 
@@ -145,6 +152,9 @@ fn remove_all(edit on_hand: Map<Text, Weight>, names: [Text]) {
 }
 
 fn add_all(edit on_hand: Map<Text, Weight>, pieces: [Piece]) {
+  proved require on_hand.values().sum().units + pieces.sum(piece => piece.weight).units
+    <= Int.max_value()
+  claim never panics
   claim on_hand.values().sum() == (old on_hand).values().sum() + pieces.sum(piece => piece.weight)
   claim every name: Text {
     on_hand.has(name) == ((old on_hand).has(name) or pieces.any(piece => piece.name == name))
@@ -154,7 +164,16 @@ fn add_all(edit on_hand: Map<Text, Weight>, pieces: [Piece]) {
     (on_hand.get(name) else 0) == ((old on_hand).get(name) else 0) + weight_named(pieces, name)
   }
 
-  for piece in pieces { on_hand.get_or_insert(piece.name, 0) += piece.weight }
+  for at, piece in pieces {
+    invariant on_hand.values().sum()
+      == (old on_hand).values().sum() + pieces[..at].sum(added => added.weight)
+
+    prove pieces[..at].sum(added => added.weight) + piece.weight
+      <= pieces.sum(added => added.weight)
+    prove (on_hand.get(piece.name) else 0) <= on_hand.values().sum()
+
+    on_hand.get_or_insert(piece.name, 0) += piece.weight
+  }
 }
 
 pub spec fn weight_named(pieces: [Piece], name: Text) -> amounts.SignedWeight {

@@ -10,6 +10,11 @@ import ./sheet { Purchase, Sheet }
 type Percent = Decimal(1)
 
 pub fn render(written: Sheet, settled: Account) -> Text {
+  proved require settled.weight() == written.purchase.weight
+  proved require settled.costing.products.sum(product => product.cost) == written.purchase.cost
+  proved require settled.balances.size == written.steps.size
+  claim never panics
+
   purchase = written.purchase
   unit = purchase.unit.name
   var parts: List<Text> = [
@@ -29,6 +34,10 @@ pub fn render(written: Sheet, settled: Account) -> Text {
 
 // The totals add up the rows as they're printed, so that they can be checked by hand.
 fn product_table(products: [Product], unit: Str) -> Text {
+  proved require products.sum(product => product.weight).units <= Int.max_value()
+  proved require products.sum(product => product.cost).units <= Int.max_value()
+  claim never panics
+
   var rows: List<List<Text>> = [
     ["Product", unit, "Price/{unit}", "Sales value", "Cost", "Cost/{unit}"],
   ]
@@ -62,11 +71,18 @@ fn unit_cost(product: Product) -> Text {
 }
 
 fn weight_table(settled: Account, purchase: Purchase) -> Text {
-  var uses_of_weight = List<(Text, SignedWeight)>()
+  proved require settled.weight() == purchase.weight
+  claim never panics
+
+  prove settled.costing.waste.sum(piece => piece.weight) >= 0
+  prove 0 <= settled.costing.products.sum(product => product.weight) <= purchase.weight
+  var uses_of_weight = List<(Text, Weight)>()
   uses_of_weight.push(("Products", settled.costing.products.sum(product => product.weight)))
   for piece in settled.costing.waste { uses_of_weight.push(("Waste: {piece.name}", piece.weight)) }
   uses_of_weight.push(("Drip", settled.drip))
   uses_of_weight.push(("Unexplained", settled.unexplained))
+  prove uses_of_weight.sum(((_, weight)) => weight) == purchase.weight
+  prove every (_, weight) in uses_of_weight { weight <= purchase.weight }
   uses_of_weight.push(("Total", uses_of_weight.sum(((_, weight)) => weight)))
 
   var rows: List<List<Text>> = [["Weight", purchase.unit.name, "Yield"]]
@@ -77,7 +93,10 @@ fn weight_table(settled: Account, purchase: Purchase) -> Text {
   named_rows(rows)
 }
 
-fn percent_of(part: SignedWeight, whole: Weight) -> Text {
+fn percent_of(part: Weight, whole: Weight) -> Text {
+  proved require part <= whole and whole > 0
+  claim never panics
+
   percent = Percent(100).mul_div(part.units, whole.units, :half_up)
     else panic("the purchase weighs something, and no part of it weighs more")
   "{percent}%"
@@ -86,6 +105,8 @@ fn percent_of(part: SignedWeight, whole: Weight) -> Text {
 // Shows which step any unexplained weight went missing in. The heading comes last, where a grind
 // of many sources doesn't widen every other row.
 fn step_table(written: Sheet, settled: Account) -> Text {
+  proved require settled.balances.size == written.steps.size
+
   var rows: List<List<Text>> = [["Line", "Source", "Pieces", "Drip", "Unexplained", "Step"]]
   for at, next in written.steps {
     balance = settled.balances[at]

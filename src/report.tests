@@ -53,3 +53,18 @@ test "a figure that is too large to show is refused" {
     ..,
   }
 }
+
+test "the heaviest purchase that can be read is pooled and reported" {
+  half = "4611686018427387.903"
+  report = report_of(
+    "9223372036854775.807",
+    "5",
+    "cut carcass:\na = {half}\na = {half}\nb = 0.001\ngrind a + b:\nc = {half}\ndrip = {half}\nprices:\nc = 0.01",
+  )
+  expect report.lines()[7..11].map(row => row.words().list().join(" ")) == [
+    "Products 4611686018427387.903 50.0%",
+    "Drip 4611686018427387.903 50.0%",
+    "Unexplained 0.001 0.0%",
+    "Total 9223372036854775.807 100.0%",
+  ]
+}

@@ -6,7 +6,7 @@ import ./cutting { Piece, Step }
 import ./sections { Entry, Problem, Section }
 
 pub type Unit = kg | lb
-pub data Purchase { unit: Unit, weight: Weight, cost: Money }
+pub data Purchase { unit: Unit, weight: Weight, cost: Money } where weight > 0
 
 // The two words do the same to the weight. They are there so that the sheet reads naturally.
 pub type Verb = cut | grind
