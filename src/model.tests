@@ -1,13 +1,23 @@
-// Compares the whole printed report with a plain model of the spec, which calls none of the
-// program's code. It works in whole grams and cents, and keeps every piece apart instead of pooling
-// them.
+// Compares the whole printed report, or the message, with a plain model of the spec, which calls
+// none of the program's code. It works in whole grams and cents, and keeps every piece apart
+// instead of pooling them.
 import ./account
 import ./report
 import ./sections { Problem }
 import ./sheet
 
-// There are few names, so that steps often pool pieces or name one that was used up.
-type Name = carcass | loin | leg | trim | bone
+// There are few names, so that steps often pool pieces or name one that was used up. Each has three
+// spellings, which differ in case, in spacing or in how an accent is typed.
+table Name | plain: Str   | capitals: Str | odd: Str {
+  carcass  | "carcass"    | "CARCASS"     | "Carcass"
+  loin     | "loin chops" | "Loin Chops"  | "loin \t\u{a0}chops"
+  shoulder | "épaule"     | "ÉPAULE"      | "e\u{301}paule"
+  trim     | "trim"       | "TRIM"        | "tRim"
+  bone     | "bone"       | "Bone"        | "BONE"
+}
+
+type Spelling = plain | capitals | odd
+data TypedName { name: Name, spelling: Spelling }
 
 // Pieces are drawn as a part of what's left of the source, so that most steps fit. A few don't.
 type Tenths = Int where 0 <= it <= 11
@@ -20,15 +30,27 @@ type Verb = cut | grind
 data DrawnStep {
   verb: Verb,
   source: u8,
-  other_source: Name?,
-  pieces: [(Name, Tenths); 3],
-  drip: Tenths,
+  source_spelling: Spelling,
+  other_sources: [TypedName?; 2],
+  pieces: [(TypedName, Tenths)?; 3],
+  drips: [Tenths?; 2],
+}
+
+// A price of none means that the piece is discarded. The price list is in order of rank.
+data DrawnListing { spelling: Spelling, price: Cents?, rank: u8, is_above_steps: Bool }
+
+data DrawnSheet {
+  unit: Unit,
+  weight: Grams,
+  cost: Cents,
+  is_purchase_last: Bool,
+  steps: List<DrawnStep>,
+  listings: [DrawnListing; 5],  // There is one for each Name.
+  unlisted: Name?,
 }
 
 data ModelPiece { name: Name, grams: Int }
 data ModelProduct { name: Name, grams: Int, price: Int }
-
-// A price of none means that the piece is discarded.
 data ModelListing { name: Name, price: Cents? }
 
 fn kilos(grams: Int) -> Text { "{grams / 1000}.{(grams % 1000).zero_pad(3)}" }
@@ -45,43 +67,108 @@ data Model {
   pieces: List<ModelPiece>,
   text: Text = "",
   listings: List<ModelListing> = [],
+  first_spellings: List<(Name, Text)> = [(:carcass, "carcass")],
+  last_used: [Int?; 5] = [none; 5],  // These two have a line number for each Name.
+  last_made: [Int?; 5] = [none; 5],
   step_rows: List<List<Text>> = [],
   drip: Int = 0,
   unexplained: Int = 0,
-  bad_line: Int? = none,
+  bad_step: Problem? = none,
+}
+
+// Returns the name as it's typed, and remembers how the report should show it.
+fn Model.spell(edit self, typed: TypedName) -> Text {
+  text = match typed.spelling {
+    :plain => typed.name.plain
+    :capitals => typed.name.capitals
+    :odd => typed.name.odd
+  }
+
+  @first_spellings.push((typed.name, text.replace(" \t\u{a0}", " ")))
+  text
+}
+
+fn Model.shown(self, name: Name) -> Text {
+  @first_spellings.first_where(((other, _)) => other == name)?.1 else panic("it was typed")
+}
+
+fn Model.add_purchase(edit self) {
+  @text.add("purchase:\nunit = {@unit.name}\nweight = {kilos(@weight)}\ncost = {dollars(@cost)}\n")
+}
+
+fn Model.add_prices(edit self, drawn: DrawnSheet, is_above_steps: Bool) {
+  @text.add("\n# Today's\nprices:\n")
+  for name in Name.all.sorted_by(each_name => drawn.listings[Int(each_name)].rank) {
+    listing = drawn.listings[Int(name)]
+    if listing.is_above_steps != is_above_steps or drawn.unlisted == name { continue }
+    typed = @spell(TypedName { name, spelling: listing.spelling })
+    @text.add("{typed} = {listing.price.map(price => dollars(price)) else "discard"}\n")
+    @listings.push(ModelListing { name, price: listing.price })
+  }
 }
 
 fn Model.add_step(edit self, step: DrawnStep) {
-  var sources: List<Name> = [@pieces[Int(step.source) % @pieces.size].name]
-  if step.other_source is some(other) { sources.push(other) }
+  first = @pieces.get(Int(step.source) % max(@pieces.size, 1))?.name else Name.carcass
+  var typed_sources: List<TypedName> = [TypedName { name: first, spelling: step.source_spelling }]
+  typed_sources.append(step.other_sources.filter_map(other => other))
+  sources = typed_sources.map(typed => typed.name)
   line = @text.count("\n") + 1
-  heading = "{step.verb.name} {sources.map(name => name.name).join(" + ")}"
-  @text.add("{heading}:\n")
+  spelled = typed_sources.map(typed => @spell(typed))
+  @text.add("{step.verb.name} {spelled.join(" + ")}:\n")
 
-  is_on_hand = sources.all(name => @has(name))
+  source_mistake = @mistake_in(sources)
   used = @pieces.filter(piece => sources.has(piece.name)).sum(piece => piece.grams)
   @pieces.retain(piece => not sources.has(piece.name))
-  var left = used
-  for (name, tenths) in step.pieces {
-    grams = max(left, 0) * tenths / 10
-    @text.add("{name.name} = {kilos(grams)}\n")
-    @pieces.push(ModelPiece { name, grams })
-    left -= grams
+  for name in sources { @last_used[Int(name)] = line }
+
+  var made = 0, drip = 0
+  for (typed, tenths) in step.pieces.filter_map(piece => piece) {
+    grams = max(used - made, 0) * tenths / 10
+    name = @spell(typed)
+    @text.add("{name} = {kilos(grams)}\n")
+    @pieces.push(ModelPiece { name: typed.name, grams })
+    @last_made[Int(typed.name)] = line
+    made += grams
   }
 
-  drip = max(left, 0) * step.drip / 10
-  @text.add("drip = {kilos(drip)}\n")
+  for tenths in step.drips.filter_map(part => part) {
+    grams = max(used - made - drip, 0) * tenths / 10
+    @text.add("drip = {kilos(grams)}\n")
+    drip += grams
+  }
+
+  if (source_mistake else weight_mistake(used, made, drip, @unit.name)) is some(message) {
+    @bad_step = Problem { line, message }
+    return
+  }
+
+  missing = used - made - drip
+  heading = "{step.verb.name} {sources.map(name => @shown(name)).join(" + ")}"
+  @step_rows.push(["{line}", kilos(used), kilos(made), kilos(drip), kilos(missing), heading])
   @drip += drip
-  @unexplained += left - drip
-  @step_rows.push([
-    "{line}",
-    kilos(used),
-    kilos(used - left),
-    kilos(drip),
-    kilos(left - drip),
-    heading,
-  ])
-  if not is_on_hand or Set.of(sources).size < sources.size or drip > left { @bad_line = line }
+  @unexplained += missing
+}
+
+fn Model.mistake_in(self, sources: [Name]) -> Text? {
+  for at, name in sources {
+    quoted = "\"{@shown(name)}\""
+    if sources[..at].has(name) { return "{quoted} is named twice as a source" }
+    if @has(name) { continue }
+    line = @last_used[Int(name)] else return "there is no piece called {quoted} above this line"
+    return "{quoted} was already used up on line {line}"
+  }
+
+  none
+}
+
+fn weight_mistake(used: Int, made: Int, drip: Int, unit: Str) -> Text? {
+  if made > used {
+    "the pieces weigh {kilos(made)} {unit}, but their source is only {kilos(used)} {unit}"
+  } else if made + drip > used {
+    "the drip is {kilos(drip)} {unit}, but the pieces leave only {kilos(used - made)} {unit} of their source"
+  } else {
+    none
+  }
 }
 
 fn Model.has(self, name: Name) -> Bool { @pieces.any(piece => piece.name == name) }
@@ -117,14 +204,18 @@ fn model_shares(cost: Int, values: [Int]) -> List<Int> {
   shares
 }
 
+// An accent that is typed by itself takes up no room.
+fn width(cell: Str) -> Int { cell.char_count() - cell.count("\u{301}") }
+
 // Pads each column to its widest cell. All but the column of names are aligned right.
 fn lay_out(rows: [List<Text>], name_column: Int) -> Text {
   var text = ""
   for row in rows {
     var line = ""
     for at, cell in row {
-      widest = rows.filter_map(other => other.get(at)?.size).max() else panic("this row has it")
-      padding = " ".repeat(widest - cell.size)
+      widest = rows.filter_map(other => other.get(at).map(its => width(its))).max()
+        else panic("this row has it")
+      padding = " ".repeat(widest - width(cell))
       line.add(if at == name_column { "{cell}{padding}  " } else { "{padding}{cell}  " })
     }
 
@@ -146,7 +237,7 @@ fn Model.product_table(self) -> Text {
     value = rounded(product.grams * product.price, 1000)
     total_value += value
     rows.push([
-      product.name.name,
+      @shown(product.name),
       kilos(product.grams),
       dollars(product.price),
       dollars(value),
@@ -170,7 +261,7 @@ fn Model.weight_table(self) -> Text {
   rows.push(@weight_row("Products", @products().sum(product => product.grams)))
   for listing in @listings {
     if listing.price is none and @has(listing.name) {
-      rows.push(@weight_row("Waste: {listing.name.name}", @grams_of(listing.name)))
+      rows.push(@weight_row("Waste: {@shown(listing.name)}", @grams_of(listing.name)))
     }
   }
 
@@ -190,7 +281,7 @@ fn Model.report(self) -> Text {
 
   unused = @listings.filter(listing => listing.price is not none and not @has(listing.name))
   if not unused.is_empty() {
-    text.add("\nPrices not used: {unused.map(listing => listing.name.name).join(", ")}\n")
+    text.add("\nPrices not used: {unused.map(listing => @shown(listing.name)).join(", ")}\n")
   }
 
   text
@@ -201,43 +292,53 @@ fn printed_report(text: Str) -> Text {
   report.render(written, account.settle(written))
 }
 
-fn check_report(model: Model) {
-  if model.products().all(product => product.grams * product.price == 0) {
-    expect printed_report(model.text) fails Problem { line: none, .. }
-  } else {
-    expect printed_report(model.text) == model.report()
-  }
-}
-
-test "the report agrees with the model" (
-  unit: Unit,
-  weight: Grams,
-  cost: Cents,
-  steps: List<DrawnStep>,
-  prices: [Cents?; 5],
-) {
-  var model = Model { unit, weight, cost, pieces: [ModelPiece { name: :carcass, grams: weight }] }
-  model.text.add(
-    "purchase:\nunit = {unit.name}\nweight = {kilos(weight)}\ncost = {dollars(cost)}\nprices:\n"
-  )
-  for at, name in Name.all {
-    model.text.add("{name.name} = {prices[at].map(price => dollars(price)) else "discard"}\n")
-    model.listings.push(ModelListing { name, price: prices[at] })
-  }
-
-  // The sheet is checked after each step, since a long one nearly always has a mistake in the end.
-  check_report(model)
-  for step in steps {
-    model.add_step(step)
-    if model.bad_line is some(bad_line) {
-      _ = printed_report(model.text) catch problem {
-        expect problem.line == bad_line
-        return
+fn Model.problem(self) -> Problem? {
+  if @bad_step is some(problem) { return problem }
+  for piece in @pieces {
+    if not @listings.any(listing => listing.name == piece.name) {
+      return Problem {
+        line: @last_made[Int(piece.name)],
+        message: "\"{@shown(piece.name)}\" is left after cutting, so it needs a price or \"discard\" under \"prices:\"",
       }
-
-      panic("a step that should be refused was costed")
     }
+  }
 
-    check_report(model)
+  if @products().any(product => product.grams * product.price > 0) { return none }
+  Problem { line: none, message: "nothing has any sales value, so nothing can carry the cost" }
+}
+
+// Finishes the sheet after the steps so far, and expects the model's report or its message.
+fn check_report(take model: Model, drawn: DrawnSheet) {
+  model.add_prices(drawn, is_above_steps: false)
+  if drawn.is_purchase_last { model.add_purchase() }
+  printed = printed_report(model.text) catch problem {
+    expect model.problem() == problem
+    return
+  }
+
+  expect model.problem() is none
+  expect printed == model.report()
+}
+
+// The sheet is checked after each step. A step that is refused is then taken out again, or a long
+// sheet would nearly always stop at an early mistake.
+fn check_sheet(drawn: DrawnSheet) {
+  var model = Model {
+    unit: drawn.unit,
+    weight: drawn.weight,
+    cost: drawn.cost,
+    pieces: [ModelPiece { name: :carcass, grams: drawn.weight }],
+  }
+
+  if not drawn.is_purchase_last { model.add_purchase() }
+  model.add_prices(drawn, is_above_steps: true)
+  check_report(model, drawn)
+  for step in drawn.steps {
+    var longer = copy model
+    longer.add_step(step)
+    check_report(longer, drawn)
+    if longer.bad_step is none { model = longer }
   }
 }
+
+test "the report or the message agrees with the model" (drawn: DrawnSheet) { check_sheet(drawn) }
