@@ -1,6 +1,7 @@
 // Compares the whole printed report, or the message, with a plain model of the spec, which calls
 // none of the program's code. It works in whole grams and cents, and keeps every piece apart
 // instead of pooling them.
+import random
 import ./account
 import ./report
 import ./sections { Problem }
@@ -342,3 +343,55 @@ fn check_sheet(drawn: DrawnSheet) {
 }
 
 test "the report or the message agrees with the model" (drawn: DrawnSheet) { check_sheet(drawn) }
+
+// Generated values lean toward 0 and the ends of their ranges, so those sheets seldom end with
+// several products to share the cost. These are drawn so that they mostly do.
+fn busy_sheet(seed: u64) -> DrawnSheet {
+  var rng = random.new(seed)
+
+  // With small round numbers, shares often tie and figures often fall on a half.
+  is_round = rng.below(2) == 0
+  var listings = [DrawnListing { spelling: :plain, price: none, rank: 0, is_above_steps: true }; 5]
+  for edit listing in listings {
+    price = if is_round { 25 * rng.below(4) } else { rng.below(5000) }
+    listing = DrawnListing {
+      spelling: Spelling.all[rng.below(3)],
+      price: if rng.below(5) == 0 { none } else { price },
+      rank: u8(rng.below(256)),
+      is_above_steps: rng.below(2) == 0,
+    }
+  }
+
+  var steps = List<DrawnStep>()
+  for _ in 0..6 { steps.push(busy_step(edit rng)) }
+  DrawnSheet {
+    unit: Unit.all[rng.below(2)],
+    weight: if is_round { 2000 * (1 + rng.below(8)) } else { 1 + rng.below(500_000) },
+    cost: rng.below(500_000),
+    is_purchase_last: rng.below(2) == 0,
+    steps,
+    listings,
+    unlisted: if rng.below(10) == 0 { any_name(edit rng).name } else { none },
+  }
+}
+
+fn busy_step(edit rng: random.Rng) -> DrawnStep {
+  DrawnStep {
+    verb: Verb.all[rng.below(2)],
+    source: u8(rng.below(256)),
+    source_spelling: Spelling.all[rng.below(3)],
+    other_sources: [if rng.below(3) == 0 { any_name(edit rng) } else { none }, none],
+    pieces: [
+      (any_name(edit rng), 1 + rng.below(5)),
+      (any_name(edit rng), 5),
+      (any_name(edit rng), 5 + rng.below(6)),
+    ],
+    drips: [rng.below(6), rng.below(11)],
+  }
+}
+
+fn any_name(edit rng: random.Rng) -> TypedName {
+  TypedName { name: Name.all[rng.below(5)], spelling: Spelling.all[rng.below(3)] }
+}
+
+test "sheets with many products agree with the model" (seed: u64) { check_sheet(busy_sheet(seed)) }
