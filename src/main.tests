@@ -32,6 +32,13 @@ test "a mistake in the sheet gets a message and no report" with scenarios {
   })
 }
 
+test "a name in a message can't send control characters to the terminal" with scenarios {
+  with_tool(() => {
+    expect run_command("-", input: "{lamb_sheet}cut \u{1b}[2J\u{202e}:\n")
+      == refusal(1, `line 39: there is no piece called "\x1b[2J\xe2\x80\xae" above this line`)
+  })
+}
+
 test "the command line" with scenarios {
   with_tool(() => {
     expect run_command("x") == refusal(2, `"x": no such file or folder`)

@@ -74,3 +74,26 @@ test "mistakes in the price list" {
   expect problem_after_purchase("prices:\nloin = 1.005")
     == `6: expected "discard" or a price such as 12.50, with up to 2 decimals, but found "1.005"`
 }
+
+test "a price that is left blank isn't taken for waste or for 0" {
+  expect problem_after_purchase("prices:\nloin ={each("", " # ask Sam")}")
+    == `6: expected "discard" or a price such as 12.50, with up to 2 decimals, but found ""`
+}
+
+test "a name can't contain a plus or an equals sign" {
+  expect problem_after_purchase("prices:\nfat + sinew = 1")
+    == `6: expected a name without "+", but found "fat + sinew"`
+  expect problem_after_purchase("cut carcass:\nloin = 2 = 3")
+    == `6: expected a weight such as 12.5, with up to 3 decimals, but found "2 = 3"`
+}
+
+test "only drip itself is drip" {
+  name = each("dripping", "drip tray", "beef drip")
+  expect read("{purchase_lines}cut carcass:\n{name} = 2").steps[0].step
+    == Step { sources: ["carcass"], pieces: [Piece { name, weight: 2 }] }
+}
+
+test "a comment runs from the first # to the end of its line" {
+  expect read("{purchase_lines}cut carcass: # lot #4\n# rib = 1 # sold\nloin = 2").steps[0].step
+    == Step { sources: ["carcass"], pieces: [Piece { name: "loin", weight: 2 }] }
+}
