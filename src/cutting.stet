@@ -168,10 +168,6 @@ fn add_all(edit on_hand: Map<Text, Weight>, pieces: [Piece]) {
     invariant on_hand.values().sum()
       == (old on_hand).values().sum() + pieces[..at].sum(added => added.weight)
 
-    prove pieces[..at].sum(added => added.weight) + piece.weight
-      <= pieces.sum(added => added.weight)
-    prove (on_hand.get(piece.name) else 0) <= on_hand.values().sum()
-
     on_hand.get_or_insert(piece.name, 0) += piece.weight
   }
 }
