@@ -36,6 +36,10 @@ fn main() -> u8 {
   claim before io.with_stdout(_) { cost_carcass returned _ }
   claim never uses Stdout except [io.with_stdout, cli.read, cli.report]
   claim if cost_carcass failed _ { result == 1 }
+  claim if result == 1 { cost_carcass failed _ or cli.report called }
+
+  // An exit of 0 means that the whole report was printed, unless only --help was asked for.
+  claim if result == 0 { cost_carcass returned _ or cli.report called }
   claim if result == 0 {
     every cost_carcass(_) returned text { io.printed() == text.bytes }
   }
