@@ -100,21 +100,44 @@ and in a tie to the first in the price list. Sales values, costs per kg or lb an
 half up, only for display, so the yields may not add up to exactly 100.0%.
 
 ## What is proved, and what is tested
-Proved, for every sheet that gets a report, from the numbers as read to the figures to be printed:
+Proved for every sheet, from its steps and prices as they were read to the figures to be printed
+(`settle` in src/account.stet):
+- The products and the waste are exactly the pieces that the steps leave, each listed once, at its
+  weight, and at the sheet's price or as discarded. A section that was divided or ground is not
+  sold, discarded or used again, unless that step or a later one makes a new piece of that name.
 - Products, waste, drip and unexplained weight add up to the purchase weight.
+- Each step's balance gives that step's own sources, pieces and drip, and the rest as unexplained.
+  The total drip and unexplained weight are the sums of these.
 - The products' costs add up to the purchase cost, to the cent. Waste has no cost.
 - Each product's cost is less than a cent from its exact share by sales value. One with no weight or
   a price of 0 costs nothing.
+- A sheet is costed unless one of these holds, and is refused if one does:
+  - A step's source isn't on hand or is named twice, or its pieces and drip outweigh its sources.
+    The line given is that of the first such step.
+  - A finished piece has neither a price nor `discard`.
+  - Nothing has any sales value.
+  - One product's sales value is above about 92 trillion, which 64-bit arithmetic can't hold.
 
-Proved of the parts:
-- A step is refused exactly when a source isn't on hand or is named twice, or its pieces and drip
-  outweigh its sources. Otherwise the sources' weight is replaced by the pieces', other pieces are
-  left alone, and what is missing beyond the drip is unexplained.
-- Costing lists each piece on hand once, at its weight, and at its listed price or as waste.
+Proved of the rest:
+- A weight or a sum of money is read exactly or refused, and is never rounded.
+- No file makes reading, costing or laying out the sheet crash, unless memory runs out.
+- A sheet that is refused prints no report, and exits with 1. Once a sheet has been read, an exit
+  code of 0 means that its whole report was printed.
 
-Only tested: reading the sheet, that a valid sheet gets a report, who gets the spare cents, the
-report's text and rounding, the messages and the exit codes. The tests compare printed reports with
-a separate model on generated sheets, damage a valid sheet, and run one of 100,000 cuts.
+Where the proofs stop, so that this is only tested:
+- Opening the file and reading its lines: which number belongs to which piece, which spellings are
+  one name, and which lines are accepted. So that a valid *file* gets a report is only tested.
+- Who gets the spare cents, and the order of the products and the waste.
+- The report's text: that each figure is in its place, the table's totals, the rounded sales values,
+  costs per kg or lb and yields, and "Prices not used".
+- The wording of messages, the lines given for other mistakes, the escaping of control characters,
+  and the exit codes 2 and 3.
 
-Checked at run time: a figure too large for 64-bit arithmetic, such as one product's sales value
-above 92 trillion, is refused with a message.
+The tests compare the whole report, or the message and its line, with a separate model on generated
+sheets. Those have up to five names in several spellings, pieces without a price, wrong steps, and
+sections in different orders. Badly written lines are tested by examples and by damaging a valid
+sheet. A script costs a sheet of 100,000 cuts.
+
+Checked at run time: if the total sales value or a cost per kg or lb is too large for 64-bit
+arithmetic, the sheet is refused with a message even though it was costed. So is a step whose drip
+lines are too large to add up.
