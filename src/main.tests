@@ -32,6 +32,17 @@ test "a mistake in the sheet gets a message and no report" with scenarios {
   })
 }
 
+test "a comment that ends with a CR doesn't swallow the next line" with scenarios {
+  with_tool(() => {
+    mixed = lamb_sheet.replace("rack = 1.9\n", "rack = 1.9 # frenched\r")
+    expect run_command("-", input: mixed) == CommandResult { stdout: lamb_report }
+    expect run_command("-", input: mixed.replace("chops = 2.6", "chops = 26"))
+      == refusal(1, "line 19: the pieces weigh 30.350 kg, but their source is only 7.100 kg")
+    expect run_command("-", input: lamb_sheet.replace("\n", "\r"))
+      == CommandResult { stdout: lamb_report }
+  })
+}
+
 test "a name in a message can't send control characters to the terminal" with scenarios {
   with_tool(() => {
     expect run_command("-", input: "{lamb_sheet}cut \u{1b}[2J\u{202e}:\n")
