@@ -23,7 +23,8 @@
 
 ## Other rules
 - Only the first mistake found is reported, with its line if it has one.
-- A line ends with LF or CR LF. A CR by itself is a space, so it doesn't end a comment.
+- A line, and so a comment, ends with LF, CR LF, CR or any other of Unicode's line breaks, in any
+  mix. Each counts as one line in line numbers.
 - The purchase must weigh more than 0. A piece, a price and the purchase cost may be 0. A product
   that weighs 0 shows "-" as its cost by weight.
 - The purchase and the prices may come anywhere in the sheet. There is one purchase, and there may

@@ -9,7 +9,7 @@ pub data Section { line: Int, heading: Text, entries: List<Entry> = [] }
 
 pub fn split(text: Str) -> List<Section> {
   var sections = List<Section>()
-  for index, typed in text.lines() {
+  for index, typed in lines(text) {
     line = index + 1
     content = tidy(typed.cut('#').0)
     if content.is_empty() { continue }
@@ -31,6 +31,14 @@ pub fn split(text: Str) -> List<Section> {
 
   sections
 }
+
+// `Str.lines` only knows LF and CR LF, so a comment would run on past any other line break.
+fn lines(text: Str) -> List<Str> {
+  text.lines().flat_map(line => unicode.split_where(line, is_line_break))
+}
+
+// Unicode's mandatory line breaks. The range is LF, vertical tab, form feed and CR.
+fn is_line_break(c: Char) -> Bool { c is '\n'..='\r' | '\u{85}' | '\u{2028}' | '\u{2029}' }
 
 // Leaves one plain space between words, so that spacing never tells two names apart.
 fn tidy(text: Str) -> Text { unicode.words(text).join(" ") }
