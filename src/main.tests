@@ -43,6 +43,22 @@ test "a comment that ends with a CR doesn't swallow the next line" with scenario
   })
 }
 
+test "a sheet can be joined to a price list that starts with a byte order mark" with scenarios {
+  with_tool(() => {
+    expect run_command("-", input: lamb_sheet.replace("prices:", "\u{feff}prices:"))
+      == CommandResult { stdout: lamb_report }
+  })
+}
+
+test "a name pasted with a zero-width space is the same name" with scenarios {
+  with_tool(() => {
+    expect run_command("-", input: "{lamb_sheet}rack\u{200b} = 42.00\n")
+      == refusal(1, `line 39: "rack" is already listed on line 31`)
+    expect run_command("-", input: lamb_sheet.replace("rack = 38", "rack\u{200b} = 38"))
+      == CommandResult { stdout: lamb_report }
+  })
+}
+
 test "a name in a message can't send control characters to the terminal" with scenarios {
   with_tool(() => {
     expect run_command("-", input: "{lamb_sheet}cut \u{1b}[2J\u{202e}:\n")
