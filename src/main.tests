@@ -82,6 +82,14 @@ test "a reader that goes away ends the tool with 141" with scenarios {
   })
 }
 
+// The marks are a byte order mark, a zero-width space, a word joiner and the three direction marks.
+test "an invisible mark changes nothing, wherever it is" {
+  mark = each("\u{feff}", "\u{200b}", "\u{2060}", "\u{200e}", "\u{200f}", "\u{61c}")
+  for at in 0..=lamb_sheet.size {
+    expect cost_carcass("{lamb_sheet[..at]}{mark}{lamb_sheet[at..]}") == lamb_report
+  }
+}
+
 // Changes one byte of the example, or cuts it off there.
 test "a damaged sheet is costed or refused, and never crashes" (position: u16, new_byte: u8?) {
   var input = copy lamb_sheet.bytes
