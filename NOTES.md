@@ -25,6 +25,8 @@
 - Only the first mistake found is reported, with its line if it has one.
 - A line, and so a comment, ends with LF, CR LF, CR or any other of Unicode's line breaks, in any
   mix. Each counts as one line in line numbers.
+- Byte order marks, zero-width spaces, word joiners and the invisible direction marks (U+200E,
+  U+200F and U+061C) are ignored anywhere in the sheet.
 - The purchase must weigh more than 0. A piece, a price and the purchase cost may be 0. A product
   that weighs 0 shows "-" as its cost by weight.
 - The purchase and the prices may come anywhere in the sheet. There is one purchase, and there may

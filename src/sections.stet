@@ -40,8 +40,21 @@ fn lines(text: Str) -> List<Str> {
 // Unicode's mandatory line breaks. The range is LF, vertical tab, form feed and CR.
 fn is_line_break(c: Char) -> Bool { c is '\n'..='\r' | '\u{85}' | '\u{2028}' | '\u{2029}' }
 
-// Leaves one plain space between words, so that spacing never tells two names apart.
-fn tidy(text: Str) -> Text { unicode.words(text).join(" ") }
+// Leaves one plain space between words and no invisible marks, so that neither tells names apart.
+fn tidy(text: Str) -> Text {
+  var visible = ""
+  for c in text.chars {
+    if not is_invisible_mark(c) { visible.push_char(c) }
+  }
+
+  unicode.words(visible).join(" ")
+}
+
+// These come in unseen when text is pasted or files are joined: a byte order mark, a zero-width
+// space, a word joiner and the direction marks. U+200C and U+200D stay, since they shape letters.
+fn is_invisible_mark(c: Char) -> Bool {
+  c is '\u{feff}' | '\u{200b}' | '\u{2060}' | '\u{200e}' | '\u{200f}' | '\u{61c}'
+}
 
 test "comments, blank lines, spacing and line endings don't matter" {
   expect split("\u{feff}# Lamb\r\n\r\ncut  leg :\r\n\tleg\u{a0} steak=2 # thick\r\nprices:") == [
@@ -52,6 +65,11 @@ test "comments, blank lines, spacing and line endings don't matter" {
     },
     Section { line: 5, heading: "prices" },
   ]
+}
+
+test "joiners are part of how a name is spelled" {
+  heading = "cut چرخ\u{200c}کرده\u{200d}"
+  expect split("{heading}:") == [Section { line: 1, heading }]
 }
 
 test "a line that is neither a heading nor an entry is refused" {
