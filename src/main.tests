@@ -66,6 +66,14 @@ test "a name in a message can't send control characters to the terminal" with sc
   })
 }
 
+test "a long message is printed whole" with scenarios {
+  with_tool(() => {
+    name = "{"boned and rolled ".repeat(20)}neck"
+    expect run_command("-", input: "{lamb_sheet}cut {name}:\n")
+      == refusal(1, "line 39: there is no piece called \"{name}\" above this line")
+  })
+}
+
 test "the command line" with scenarios {
   with_tool(() => {
     expect run_command("x") == refusal(2, `"x": no such file or folder`)
