@@ -44,6 +44,17 @@ fn main() -> u8 {
     every cost_carcass(_) returned text { io.printed() == text.bytes }
   }
 
+  // Any other exit has a cause outside the sheet: the command line, the reading or the writing.
+  claim result <= 3 or cli.read failed _
+  claim if result == 2 {
+    cli.read failed _ or io.reader_or_stdin failed _ or io.Reader.read_all failed _
+  }
+
+  claim if result == 3 { cli.read failed _ or io.with_stdout failed _ }
+
+  // What is costed is all that was read.
+  claim before cost_carcass(costed) { io.Reader.read_all returned costed }
+
   options = cli.read<Options>("carcass-cost") catch e { return cli.report(e) }
   input = io.reader_or_stdin(options.file.path()).read_all() catch e {
     return report_error(2, "{e}")
