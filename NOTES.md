@@ -9,6 +9,12 @@
 - **What if a finished piece has no price?** It is rejected unless it is marked as discarded. Taking
   it for waste would let a typing slip move its cost onto the other products.
 - **What if nothing has any sales value?** It is rejected, since waste may carry none of the cost.
+- **Should money with three decimals be refused, even if the last is 0?** We accept it, so someone
+  who writes `cost = 1.200` for twelve hundred gets a report on 1.20. Refusing it would catch that,
+  but would also refuse a price list exported as `12.500`.
+- **Should `#` start a comment even straight after a number, or before one?** It does, so
+  `leg = 6#8` (for 6 lb 8 oz) is read as 6, and `#109 rib = 4` is skipped. The weight shows as
+  unexplained. The alternative is to require a space on both sides of a comment's `#`.
 
 ## Rules that must always hold
 1. Every bit of the weight I bought shows up exactly once: as a product, as waste, as drip or as
@@ -31,11 +37,15 @@
   that weighs 0 shows "-" as its cost by weight.
 - The purchase and the prices may come anywhere in the sheet. There is one purchase, and there may
   be several `prices:` sections, but a name is listed only once.
-- `cut` and `grind` do the same thing, and either may name one source or several.
+- `cut` and `grind` do the same thing, and either may name one source or several. Pieces are checked
+  against the sources' total, so one piece may outweigh one of several sources.
 - Several `drip` lines in one step add up. A step with no pieces loses its source as unexplained,
   apart from its drip.
-- A name can't contain `+`, `=` or `#`, and a piece can't be called `drip`. Names that differ only
-  in case or spacing are the same, and are shown as first spelled. The purchase is always `carcass`.
+- A name can't contain `+`, `=` or `#`. Names that differ only in case or spacing are the same, and
+  are shown as first spelled. The purchase is always `carcass`.
+- In a step, `drip` is always moisture and never a piece. A price for it is shown as not used.
+- Capitals follow Unicode's default rules, so the Turkish `KIYMA` and `kıyma` are different names.
+  A soft hyphen or a zero-width joiner or non-joiner is part of a name, even where it can't be seen.
 - Products and waste are shown in the order of the price list.
 - The total sales value is the sum of the rounded values above it.
 - Control characters in names are replaced or escaped when they are printed.

@@ -8,7 +8,7 @@ price), and accounts for all of its weight exactly once.
 
 Give `-` as the file to read standard input. The exit code is 0 for a report, even one with
 unexplained weight, 1 for a mistake in the sheet, 2 for a wrong argument or a file that can't be
-read, and 3 if the report couldn't be written.
+read, and 3 if the report couldn't be written. A closed pipe ends it quietly with 141.
 
 ## The sheet
 This is examples/lamb.txt:
@@ -63,7 +63,8 @@ prices:
   step's pieces, under the same name if you like.
 - `prices:` gives each finished piece a price per kg or lb, or `discard` if it is waste.
 - Weights have up to three decimals and money up to two, with no sign, currency symbol or commas.
-  `#` starts a comment. Capitals and indentation don't matter.
+  Extra zeros after the point are allowed, so `1.200` is 1.20 and never twelve hundred.
+- `#` starts a comment. Capitals and indentation don't matter.
 
 ## The report
 
@@ -123,20 +124,24 @@ Proved of the rest:
 - No file makes reading, costing or laying out the sheet crash, unless memory runs out.
 - A sheet that is refused prints no report, and exits with 1. Once a sheet has been read, an exit
   code of 0 means that its whole report was printed.
+- All that is read is passed on to be costed. Apart from a wrong command line, it exits with 2 only
+  if opening or reading the file failed, and with 3 only if writing the report failed.
 
 Where the proofs stop, so that this is only tested:
-- Opening the file and reading its lines: which number belongs to which piece, which spellings are
-  one name, and which lines are accepted. So that a valid *file* gets a report is only tested.
+- Opening the right file and reading its lines: where a line or a comment ends, which number belongs
+  to which piece, which spellings are one name, and which lines are accepted. So it is only tested
+  that no line is lost, and that a valid *file* gets a report.
 - Who gets the spare cents, and the order of the products and the waste.
 - The report's text: that each figure is in its place, the table's totals, the rounded sales values,
   costs per kg or lb and yields, and "Prices not used".
 - The wording of messages, the lines given for other mistakes, the escaping of control characters,
-  and the exit codes 2 and 3.
+  and that a failure to read always exits with 2, and a failure to write with 3.
 
 The tests compare the whole report, or the message and its line, with a separate model on generated
 sheets. Those have up to five names in several spellings, pieces without a price, wrong steps, and
-sections in different orders. Badly written lines are tested by examples and by damaging a valid
-sheet. A script costs a sheet of 100,000 cuts.
+sections in different orders. Other tests mix every kind of line break, and put invisible marks at
+every place in a sheet. Badly written lines are tested by examples and by damaging a valid sheet. A
+script costs a sheet of 100,000 cuts.
 
 Checked at run time: if the total sales value or a cost per kg or lb is too large for 64-bit
 arithmetic, the sheet is refused with a message even though it was costed. So is a step whose drip
