@@ -1,33 +1,48 @@
 # Notes
 
 ## Open questions about the spec
-- **What if the pieces fit their source, but not once the recorded drip is added?** The spec only
-  rejects pieces that outweigh their source. We reject this too, since some weight would otherwise
-  be counted both as a piece and as drip. There is no allowance for a scale's error.
-- **What if a section has a selling price, but was divided?** We take the prices to be a standing
-  list. The price is not used, and the report says so.
-- **What if a finished piece has no price?** It is rejected unless it is marked as discarded. Taking
-  it for waste would let a typing slip move its cost onto the other products.
-- **What if nothing has any sales value?** It is rejected, since waste may carry none of the cost.
-- **Should money with three decimals be refused, even if the last is 0?** We accept it, so someone
-  who writes `cost = 1.200` for twelve hundred gets a report on 1.20. Refusing it would catch that,
-  but would also refuse a price list exported as `12.500`.
-- **Should `#` start a comment even straight after a number, or before one?** It does, so
-  `leg = 6#8` (for 6 lb 8 oz) is read as 6, and `#109 rib = 4` is skipped. The weight shows as
-  unexplained. The alternative is to require a space on both sides of a comment's `#`.
+- **May an addition's name contain a `+`?** The ticket calls it only a label, but no name may have
+  one today. We keep that rule, so `+ salt + pepper = 0.1 for 2` is a mistake on its line, and has
+  to be written as `salt and pepper`.
 
 ## Rules that must always hold
-1. Every bit of the weight I bought shows up exactly once: as a product, as waste, as drip or as
-   unexplained.
+1. Every bit of weight that I bought or added shows up exactly once: as a product, as waste, as drip
+   or as unexplained.
 2. Once I have divided a section or ground trim, only what came from it counts. I can't sell it or
    use it again.
-3. Pieces that together outweigh their source are rejected.
+3. Pieces that together outweigh their sources plus additions are rejected.
 4. Weight that is missing beyond the drip I recorded shows as unexplained.
-5. The products' costs add up to what I paid, to the cent, and waste carries none.
-6. Each product's cost is in proportion to its weight times its price, to within a cent.
+5. The products' costs add up to the purchase plus all additions, to the cent, and waste carries
+   none.
+6. Each product's part of the shared cost is in proportion to its weight times its price, less its
+   own cost, to within a cent. Where that's negative it counts as 0, and if it's 0 for every product,
+   own costs aren't taken off.
 7. A file with a mistake gets a message and no report. No number of mine is rounded as it's read.
+8. A product's own cost comes only from steps that its meat went through.
+9. A sheet without additions gets exactly the report that it got before there were additions.
 
 ## Other rules
+- A step is rejected if its pieces fit its sources plus additions, but not once the recorded drip is
+  added. There is no allowance for a scale's error.
+- The prices are a standing list. The price of a section that was divided is not used, and the
+  report says so.
+- A finished piece with no price is rejected unless it is marked `discard`.
+- A sheet on which nothing has any sales value is rejected, even if products have their own costs.
+- Money may have zeros after its second decimal, so `cost = 1.200` is 1.20.
+- `#` starts a comment even straight after a number, or before one. So `leg = 6#8` is read as 6, and
+  `#109 rib = 4` is skipped. The weight shows as unexplained.
+- An addition is `+ NAME = WEIGHT for COST` or `+ NAME = WEIGHT at PRICE`, anywhere in a step. `for`
+  and `at` need a space on each side. The cost at a price is rounded half up to the cent.
+- An addition's name is only a label, even if it is `drip` or a piece's name. It is shown as typed,
+  with one space between words, and doesn't count as a piece's first spelling.
+- A step splits its additions' cost, and the added cost that its sources carry, among its pieces by
+  weight. Spare cents go to those that lost most, and in a tie to the first listed in the step. A
+  name listed twice is one piece, at its first place. Drip, unexplained weight and waste take none.
+- A piece marked `discard` is waste only if no later step uses it.
+- The shared cost is the purchase cost, plus the added cost of any step with no weight to take it.
+- Any addition, even `0 for 0`, gives the report its lines and columns for additions.
+- A sheet is refused if the weight or the cost of the purchase plus its additions is too large to
+  hold.
 - Only the first mistake found is reported, with its line if it has one.
 - A line, and so a comment, ends with LF, CR LF, CR or any other of Unicode's line breaks, in any
   mix. Each counts as one line in line numbers.
@@ -38,9 +53,9 @@
 - The purchase and the prices may come anywhere in the sheet. There is one purchase, and there may
   be several `prices:` sections, but a name is listed only once.
 - `cut` and `grind` do the same thing, and either may name one source or several. Pieces are checked
-  against the sources' total, so one piece may outweigh one of several sources.
-- Several `drip` lines in one step add up. A step with no pieces loses its source as unexplained,
-  apart from its drip.
+  against the total of the sources and additions, so one piece may outweigh one of the sources.
+- Several `drip` lines in one step add up. A step with no pieces loses its sources and additions as
+  unexplained, apart from its drip.
 - A name can't contain `+`, `=` or `#`. Names that differ only in case or spacing are the same, and
   are shown as first spelled. The purchase is always `carcass`.
 - In a step, `drip` is always moisture and never a piece. A price for it is shown as not used.
