@@ -5,8 +5,14 @@ import ./cutting { Balance, Step, Stock }
 import ./sections { Problem }
 import ./sheet { Sheet }
 
-// Where the whole purchase went. There is a balance for each of the sheet's steps.
-pub data Account { costing: Costing, drip: Weight, unexplained: Weight, balances: List<Balance> }
+// Where all that was bought or added went. There is a balance for each of the sheet's steps.
+pub data Account {
+  costing: Costing,
+  added_weight: Weight,
+  drip: Weight,
+  unexplained: Weight,
+  balances: List<Balance>,
+}
 
 pub spec fn Account.weight(self) -> SignedWeight {
   @costing.products.sum(product => product.weight)
@@ -36,25 +42,37 @@ spec fn source_weight(written: Sheet, at: Int, step: Step) -> SignedWeight {
   step.sources.sum(name => weight_left(written, at, name))
 }
 
-// Whether a step's sources are all there and named once, and its pieces and drip fit in them.
+// The weight that was bought, and added by the first `done` steps.
+spec fn weight_in(written: Sheet, done: Int) -> SignedWeight {
+  written.purchase.weight
+    + written.steps.first_items(max(done, 0)).sum(each_step => each_step.step.added_weight())
+}
+
+// Whether a step's sources are all there and named once, its pieces and drip fit in them and its
+// additions, and the weight so far doesn't overflow.
 spec fn is_possible(written: Sheet, at: Int) -> Bool {
   step = written.steps.get(at)?.step else return false
   (every place, name in step.sources {
     is_left(written, at, name) and not step.sources[..place].has(name)
-  }) and step.pieces.sum(piece => piece.weight) + step.drip <= source_weight(written, at, step)
+  })
+    and step.pieces.sum(piece => piece.weight) + step.drip
+      <= source_weight(written, at, step) + step.added_weight()
+    and (weight_in(written, at) + step.added_weight()).units <= Int.max_value()
 }
 
 spec fn is_balance_of(written: Sheet, at: Int, balance: Balance) -> Bool {
   step = written.steps.get(at)?.step else return false
   balance.sources == source_weight(written, at, step)
+    and balance.added == step.added_weight()
     and balance.pieces == step.pieces.sum(piece => piece.weight)
     and balance.drip == step.drip
-    and balance.unexplained == balance.sources - balance.pieces - balance.drip
+    and balance.unexplained == balance.sources + balance.added - balance.pieces - balance.drip
 }
 
 // Whether a Stock holds just what the first `done` steps leave.
 spec fn is_stock_after(written: Sheet, done: Int, stock: Stock) -> Bool {
   stock.purchased == written.purchase.weight
+    and stock.purchased + stock.added == weight_in(written, done)
     and (every name: Text { stock.on_hand.has(name) == is_left(written, done, name) })
     and (every name: Text { stock.weight_of(name) == weight_left(written, done, name) })
 }
@@ -99,7 +117,14 @@ proof fn stays_gone(written: Sheet, at: Int, name: Text, done: Int) {
 pub fn settle(written: Sheet) -> Account {
   spec step_count = written.steps.size
   claim never panics
-  claim if succeeds { result.weight() == written.purchase.weight }
+  claim if succeeds {
+    result.weight() == written.purchase.weight + result.added_weight
+  }
+
+  claim if succeeds { result.weight().units <= Int.max_value() }
+  claim if succeeds {
+    result.added_weight == written.steps.sum(each_step => each_step.step.added_weight())
+  }
 
   claim if succeeds {
     result.costing.products.sum(product => product.cost) == written.purchase.cost
@@ -193,7 +218,13 @@ pub fn settle(written: Sheet) -> Account {
     fail explain_costing(refusal, written)
   }
 
-  Account { costing: costed, drip: stock.drip, unexplained: stock.unexplained, balances }
+  Account {
+    costing: costed,
+    added_weight: stock.added,
+    drip: stock.drip,
+    unexplained: stock.unexplained,
+    balances,
+  }
 }
 
 fn explain_step(refusal: cutting.Refusal, written: Sheet, at: Size) -> Text {
@@ -201,6 +232,7 @@ fn explain_step(refusal: cutting.Refusal, written: Sheet, at: Size) -> Text {
 
   unit = written.purchase.unit.name
   step = written.steps[at].step
+  has_additions = not step.additions.is_empty()
   match refusal {
     :not_on_hand(name) => {
       if written.steps[..at].last_where(earlier => earlier.step.sources.has(name)) is some(user) {
@@ -210,11 +242,14 @@ fn explain_step(refusal: cutting.Refusal, written: Sheet, at: Size) -> Text {
       }
     }
     :named_twice(name) => "\"{name}\" is named twice as a source"
-    :pieces_too_heavy(sources) => {
-      "the pieces weigh {describe_total(step.pieces, unit)}, but their source is only {sources} {unit}"
+    :additions_too_heavy => "the weight that was bought and added is too large to add up"
+    :pieces_too_heavy(available) => {
+      supply = if has_additions { "source and additions are" } else { "source is" }
+      "the pieces weigh {describe_total(step.pieces, unit)}, but their {supply} only {available} {unit}"
     }
     :drip_too_heavy(missing) => {
-      "the drip is {step.drip} {unit}, but the pieces leave only {missing} {unit} of their source"
+      supply = if has_additions { "source and additions" } else { "source" }
+      "the drip is {step.drip} {unit}, but the pieces leave only {missing} {unit} of their {supply}"
     }
   }
 }

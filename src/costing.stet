@@ -116,7 +116,7 @@ pub fn allocate(stock: Stock, prices: Map<Text, Listing>, cost: Money) -> Costin
       }))
 
   claim if succeeds {
-    result.weight() + stock.drip + stock.unexplained == stock.purchased
+    result.weight() + stock.drip + stock.unexplained == stock.purchased + stock.added
   }
 
   claim if succeeds { result.follows(stock.on_hand, prices) }

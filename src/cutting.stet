@@ -1,37 +1,60 @@
 // Follows the carcass's weight as it is cut up and ground.
-import ./amounts { Weight }
+import ./amounts { Money, Weight }
 
 pub data Piece { name: Text, weight: Weight }
 
-// One cut or grind. It uses up all of each source, and leaves the pieces in their place.
-pub data Step { sources: List<Text>, pieces: List<Piece>, drip: Weight = 0 }
+// Something that goes into a step besides its sources, such as rusk or labour. It's never a piece.
+pub data Addition { line: Int, label: Text, weight: Weight, cost: Money }
+
+// One cut or grind. It uses up all of each source and addition, and leaves the pieces in their
+// place.
+pub data Step {
+  sources: List<Text>,
+  additions: List<Addition> = [],
+  pieces: List<Piece>,
+  drip: Weight = 0,
+}
+
+pub spec fn Step.added_weight(self) -> amounts.SignedWeight {
+  @additions.sum(addition => addition.weight)
+}
 
 pub spec fn Step.makes(self, name: Text) -> Bool { @pieces.any(piece => piece.name == name) }
 
 // Where one step's weight went.
-pub data Balance { sources: Weight, pieces: Weight, drip: Weight, unexplained: Weight }
+pub data Balance {
+  sources: Weight,
+  added: Weight = 0,
+  pieces: Weight,
+  drip: Weight,
+  unexplained: Weight,
+}
 
 pub type Refusal =
   | not_on_hand(Text)
   | named_twice(Text)
-  | pieces_too_heavy(sources: Weight)
+  | additions_too_heavy
+  | pieces_too_heavy(available: Weight)
   | drip_too_heavy(missing: Weight)
 
 // What there is of the carcass now. Pieces with the same name are pooled, as trim is in a bin.
 pub type Stock {
   pub readonly purchased: Weight,
+  pub readonly added: Weight = 0,
   pub readonly on_hand: Map<Text, Weight>,
   pub readonly drip: Weight = 0,
   pub readonly unexplained: Weight = 0,
 }
   // All of the weight is somewhere, and none of it is in two places.
-  claim @on_hand.values().sum() + @drip + @unexplained == @purchased
+  claim @on_hand.values().sum() + @drip + @unexplained == @purchased + @added
+  claim @purchased.units + @added.units <= Int.max_value()
 
 // The name of the only piece that there is before the first step.
 pub const carcass = "carcass"
 
 pub fn Stock.new(purchased: Weight) -> Stock {
   claim result.purchased == purchased and result.on_hand.get(carcass) == purchased
+  claim result.added == 0
   claim every name, _ in result.on_hand { name == carcass }
 
   var on_hand = Map<Text, Weight>()
@@ -41,25 +64,28 @@ pub fn Stock.new(purchased: Weight) -> Stock {
 
 pub fn Stock.weight_of(self, name: Str) -> Weight { @on_hand.get(name) else 0 }
 
-// Accounts for the weight of a step's sources, or refuses a step that would add weight.
-fn balance(sources: Weight, pieces: [Piece], drip: Weight) -> Balance {
-  claim fails == (pieces.sum(piece => piece.weight) + drip > sources)
+// Accounts for the weight that goes into a step, or refuses a step that gives out more.
+fn balance(sources: Weight, added: Weight, pieces: [Piece], drip: Weight) -> Balance {
+  proved require sources.units + added.units <= Int.max_value()
+  claim fails == (pieces.sum(piece => piece.weight) + drip > sources + added)
   claim if succeeds {
     result.sources == sources
+      and result.added == added
       and result.drip == drip
       and result.pieces == pieces.sum(piece => piece.weight)
-      and result.unexplained == sources - result.pieces - drip
+      and result.unexplained == sources + added - result.pieces - drip
   }
 
   // Counting down can't overflow, however heavy the pieces are said to be.
-  var missing = sources
+  available: Weight = sources + added
+  var missing = available
   for piece in pieces {
-    if piece.weight > missing { fail Refusal.pieces_too_heavy(sources) }
+    if piece.weight > missing { fail Refusal.pieces_too_heavy(available) }
     missing -= piece.weight
   }
 
   if drip > missing { fail Refusal.drip_too_heavy(missing) }
-  Balance { sources, pieces: sources - missing, drip, unexplained: missing - drip }
+  Balance { sources, added, pieces: available - missing, drip, unexplained: missing - drip }
 }
 
 // Whether each source is on hand, and is named only once.
@@ -91,16 +117,37 @@ fn Stock.weigh(self, sources: [Text]) -> Weight {
   total
 }
 
+// Returns the weight that a step would add. The total that's bought and added has to fit a Weight.
+fn Stock.weigh_additions(self, additions: [Addition]) -> Weight {
+  claim never panics
+  spec added = additions.sum(addition => addition.weight)
+  claim succeeds == ((@purchased + @added + added).units <= Int.max_value())
+  claim if succeeds { result == added }
+
+  before: amounts.SignedWeight = @purchased + @added
+  var total = before
+  for addition in additions {
+    total = total.checked_add(addition.weight) else fail Refusal.additions_too_heavy
+  }
+
+  total - before
+}
+
 // Carries out a step. One that's refused changes nothing.
 pub fn Stock.apply(edit self, step: Step) -> Balance {
   claim never panics
   claim @purchased == old @purchased
   claim if fails { identical(self, old self) }
 
-  // A step is refused just when it uses what isn't there, or would make weight out of nothing.
+  // A step is refused just when it uses what isn't there, would make weight out of nothing, or adds
+  // more than can be counted.
   spec used = step.sources.sum(name => (old self).weight_of(name))
   spec made = step.pieces.sum(piece => piece.weight)
-  claim succeeds == ((old self).can_supply(step.sources) and made + step.drip <= used)
+  spec added = step.added_weight()
+  claim succeeds
+    == ((old self).can_supply(step.sources)
+      and made + step.drip <= used + added
+      and (old @purchased + old @added + added).units <= Int.max_value())
 
   // The sources are gone, the pieces are added, and everything else stays as it was. This takes two
   // claims, since a piece that weighs nothing is still on hand, and can be priced or cut.
@@ -121,18 +168,22 @@ pub fn Stock.apply(edit self, step: Step) -> Balance {
 
   claim if succeeds {
     result.sources == used
+      and result.added == added
       and result.pieces == made
       and result.drip == step.drip
-      and result.unexplained == used - made - step.drip
+      and result.unexplained == used + added - made - step.drip
   }
 
   claim if succeeds {
     @drip == old @drip + step.drip and @unexplained == old @unexplained + result.unexplained
   }
 
-  outcome = balance(@weigh(step.sources), step.pieces, step.drip)
+  claim if succeeds { @added == old @added + added }
+
+  outcome = balance(@weigh(step.sources), @weigh_additions(step.additions), step.pieces, step.drip)
   remove_all(edit @on_hand, step.sources)
   add_all(edit @on_hand, step.pieces)
+  @added += outcome.added
   @drip += outcome.drip
   @unexplained += outcome.unexplained
   outcome

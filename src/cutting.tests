@@ -59,3 +59,32 @@ test "pieces too heavy to add up are refused like any others" {
     _
   )
 }
+
+fn Step.adding(take self, weights: [Weight]) -> Step {
+  Step {
+    ..self,
+    additions: weights.map(weight => Addition { line: 1, label: "rusk", weight, cost: 0 }),
+  }
+}
+
+test "additions count beside the sources, and aren't left on hand" {
+  var stock = broken_down()
+  expect stock.apply(step(["trim"], [("sausages", 12)], drip: 0.25).adding([1, 0, 2]))
+    == Balance { sources: 10, added: 3, pieces: 12, drip: 0.25, unexplained: 0.75 }
+  expect stock.added == 3 and stock.on_hand.keys().sorted() == ["leg", "loin", "sausages"]
+}
+
+test "pieces and drip may equal their source and additions, but not outweigh them" {
+  var stock = broken_down()
+  expect stock.apply(step(["leg"], [("ham", 32.001)]).adding([2])) fails :pieces_too_heavy(32)
+  expect stock.apply(step(["leg"], [("ham", 31)], drip: 1.001).adding([2])) fails :drip_too_heavy(1)
+  expect stock.apply(step(["leg"], [("ham", 31)], drip: 1).adding([2])).unexplained == 0
+  expect stock.added == 2
+}
+
+test "the weight that was bought and added has to fit, even if it was lost on the way" {
+  var stock = Stock(9_223_372_036_854_775.805)
+  _ = stock.apply(step(["carcass"], [("a", 1)]).adding([0.001]))
+  expect stock.apply(step(["a"], []).adding([0.001, 0.001])) fails :additions_too_heavy
+  expect stock.apply(step(["a"], []).adding([0.001])).unexplained == 1.001
+}
