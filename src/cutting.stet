@@ -202,7 +202,7 @@ fn remove_all(edit on_hand: Map<Text, Weight>, names: [Text]) {
   for name in names { _ = on_hand.swap_remove(name) }
 }
 
-fn add_all(edit on_hand: Map<Text, Weight>, pieces: [Piece]) {
+pub fn add_all(edit on_hand: Map<Text, Weight>, pieces: [Piece]) {
   proved require on_hand.values().sum().units + pieces.sum(piece => piece.weight).units
     <= Int.max_value()
   claim never panics

@@ -1,0 +1,57 @@
+// Takes a step with additions of these costs, in which no piece is waste.
+fn Ledger.take_step(edit self, sources: List<Text>, costs: [Money], pieces: [(Str, Weight)]) {
+  step = Step {
+    sources,
+    additions: costs.map(cost => cutting.Addition { line: 1, label: "rusk", weight: 0, cost }),
+    pieces: pieces.map(((name, weight)) => Piece { name, weight }),
+  }
+
+  @apply(step, step.pieces)
+}
+
+fn Ledger.costs_of(self, names: [Str]) -> Text { names.map(name => "{@own_cost(name)}").join(" ") }
+
+fn split(cost: Money, pieces: [(Str, Weight)]) -> Text {
+  var costs = Ledger(100)
+  costs.take_step(["carcass"], [cost], pieces)
+  costs.costs_of(["a", "b", "c"])
+}
+
+test "added cost is split by weight, and then follows the meat" {
+  var costs = Ledger(100)
+  costs.take_step(["carcass"], [6, 2], [("bacon", 3), ("trim", 1)])
+  expect costs.costs_of(["bacon", "trim"]) == "6.00 2.00"
+  costs.take_step(["bacon"], [], [("rashers", 2), ("trim", 1)])
+  expect costs.costs_of(["bacon", "rashers", "trim"]) == "0.00 4.00 4.00"
+  costs.take_step(["trim"], [4], [("sausages", 3), ("trim", 1)])
+  expect costs.costs_of(["rashers", "sausages", "trim"]) == "4.00 6.00 2.00"
+  expect costs.spent == 112 and costs.shared_cost == 100
+}
+
+test "a spare cent goes to the largest remainder, and then to the first listed" {
+  expect split(1, [("a", 1), ("b", 2)]) == "0.33 0.67 0.00"
+  expect split(1, [("c", 1), ("a", 1), ("b", 1)]) == "0.33 0.33 0.34"
+  expect split(0.01, [("a", 0), ("b", 1), ("c", 1)]) == "0.00 0.01 0.00"
+}
+
+test "a name listed twice is one piece, at its first place" {
+  expect split(0.01, [("a", 3), ("b", 2), ("b", 2)]) == "0.00 0.01 0.00"
+  expect split(0.01, [("b", 0), ("a", 1), ("b", 1)]) == "0.00 0.01 0.00"
+}
+
+test "cost with no weight left to take it is shared by all" {
+  var costs = Ledger(100)
+  costs.take_step(["carcass"], [4], [("mix", 1), ("leg", 3)])
+  costs.take_step(["mix"], [2], [("sausages", 0)])
+  expect costs.shared_cost == 103 and costs.costs_of(["mix", "sausages", "leg"]) == "0.00 0.00 3.00"
+  costs.take_step(["leg"], [], [])
+  expect costs.shared_cost == 106 and costs.spent == 106
+}
+
+test "the purchase and all additions have to fit" {
+  var costs = Ledger(92_233_720_368_547_758.05)
+  costs.take_step(["carcass"], [0.01], [("a", 1)])
+  expect costs.take_step(["a"], [0.01, 0.01], [("b", 1)]) fails TooCostly {}
+  costs.take_step(["a"], [0.01], [("b", 1)])
+  expect costs.own_cost("b") == 0.02
+}
