@@ -2,6 +2,7 @@
 import ./amounts { SignedWeight, Weight }
 import ./costing { Costing }
 import ./cutting { Balance, Step, Stock }
+import ./ledger { Ledger }
 import ./sections { Problem }
 import ./sheet { Sheet }
 
@@ -214,7 +215,7 @@ pub fn settle(written: Sheet) -> Account {
     balances.push(balance)
   }
 
-  costed = costing.allocate(stock, written.prices, written.purchase.cost) catch refusal {
+  costed = costing.allocate(stock, written.prices, Ledger(written.purchase.cost)) catch refusal {
     fail explain_costing(refusal, written)
   }
 

@@ -9,6 +9,11 @@ pub type Weight = SignedWeight where it >= 0
 pub type SignedMoney = Decimal(2)
 pub type Money = SignedMoney where it >= 0
 
+// Whether `share` is less than a cent away from `part / whole` of `total`.
+pub spec fn is_fair_share(share: SignedMoney, total: SignedMoney, part: Int, whole: Int) -> Bool {
+  -whole < share.units * whole - total.units * part < whole
+}
+
 // Returns none for anything but a plain number that fits exactly. Nothing is rounded, since
 // `decimal.read` is proved to give a number's exact value or none.
 pub fn read_weight(text: Str) -> Weight? {

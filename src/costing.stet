@@ -1,13 +1,17 @@
-// Spreads the purchase cost over what is left after cutting, by sales value.
+// Spreads the shared cost over what is left after cutting, by sales value less own cost.
 import ./amounts { Money, Weight }
 import ./cutting { Piece, Stock }
+import ./ledger { Ledger }
 
 pub type Fate = sold(price: Money) | discarded
 
 // One entry of the price list. Its line orders the products, and so settles ties.
 pub data Listing { line: Int, fate: Fate }
 
-pub data Product { name: Text, weight: Weight, price: Money, cost: Money = 0 }
+// `cost` is the whole of it. `own_cost` is the part that came with the meat, from additions.
+pub data Product { name: Text, weight: Weight, price: Money, own_cost: Money = 0, cost: Money = 0 }
+
+pub fn Product.shared_cost(self) -> amounts.SignedMoney { @cost - @own_cost }
 
 // Waste has no cost field, so it can't carry any.
 pub data Costing { products: List<Product>, waste: List<Piece> }
@@ -17,6 +21,11 @@ pub type Refusal = no_price(Text) | no_sales_value | too_large
 // Weight times price, unrounded, in thousandths of a cent.
 spec fn sales_value(product: Product) -> Int { product.weight.units * product.price.units }
 
+// Sales value less own cost, or 0 if that's negative, in the same units.
+spec fn net_value(product: Product) -> Int {
+  max(sales_value(product) - 1000 * product.own_cost.units, 0)
+}
+
 // What a piece would sell for as it's listed, in the same units.
 pub spec fn Listing.value_of(self, weight: amounts.SignedWeight) -> Int {
   match @fate {
@@ -25,16 +34,27 @@ pub spec fn Listing.value_of(self, weight: amounts.SignedWeight) -> Int {
   }
 }
 
-// Whether each product's cost is less than a cent away from its exact share of `cost`.
-pub spec fn is_proportional(products: [Product], cost: Money) -> Bool {
-  total = products.sum(product => sales_value(product))
+// Whether each product's cost, beyond its own, is less than a cent away from its exact share of
+// `cost`. That goes by net value, or by sales value if no product has any net value.
+pub spec fn is_proportional(products: [Product], cost: amounts.SignedMoney) -> Bool {
+  net_total = products.sum(product => net_value(product))
+  sales_total = products.sum(product => sales_value(product))
   every product in products {
-    -total < product.cost.units * total - cost.units * sales_value(product) < total
+    if net_total > 0 {
+      amounts.is_fair_share(product.cost - product.own_cost, cost, net_value(product), net_total)
+    } else {
+      amounts.is_fair_share(
+        product.cost - product.own_cost,
+        cost,
+        sales_value(product),
+        sales_total,
+      )
+    }
   }
 }
 
-// Sorts what's on hand into products and waste. The products have no cost yet.
-fn classify(on_hand: Map<Text, Weight>, prices: Map<Text, Listing>) -> Costing {
+// Sorts what's on hand into products and waste. The products have only their own cost so far.
+fn classify(on_hand: Map<Text, Weight>, prices: Map<Text, Listing>, costs: Ledger) -> Costing {
   claim succeeds == every name, _ in on_hand { prices.has(name) }
   claim if succeeds { result.weight() == on_hand.values().sum() }
   claim if succeeds { result.follows(on_hand, prices) }
@@ -49,7 +69,10 @@ fn classify(on_hand: Map<Text, Weight>, prices: Map<Text, Listing>) -> Costing {
 
     listing = prices.get(name) else fail Refusal.no_price(name)
     match listing.fate {
-      :sold(price) => products.push(Product { name, weight, price })
+      :sold(price) => {
+        own_cost = costs.own_cost(name)
+        products.push(Product { name, weight, price, own_cost, cost: own_cost })
+      }
       :discarded => waste.push(Piece { name, weight })
     }
   }
@@ -84,29 +107,43 @@ spec fn Costing.follows(self, on_hand: Map<Text, Weight>, prices: Map<Text, List
     })
 }
 
-// Returns the products with their costs. Each share is rounded down, and the spare cents go to
-// those that lost most by that, or to the earlier of two that lost the same.
+// Returns the products with their shares of `cost` added. Each share is rounded down, and the spare
+// cents go to those that lost most by that, or to the earlier of two that lost the same.
 fn share_cost(products: [Product], cost: Money) -> List<Product> {
   claim succeeds
     == (products.sum(product => sales_value(product)) > 0
       and every product in products { sales_value(product) <= Int.max_value() })
-  claim if succeeds { result.sum(product => product.cost) == cost }
+  claim if succeeds {
+    result.sum(product => product.cost) == products.sum(product => product.own_cost) + cost
+  }
+
   claim if succeeds { is_proportional(result, cost) }
   claim if succeeds {
     result.size == products.size
       and every at, product in result { product == Product { ..products[at], cost: product.cost } }
   }
 
-  var values = List<Int>()
+  var values = List<Int>(), net_values = List<Int>()
   for product in products {
-    values.push(product.weight.units.checked_mul(product.price.units) else fail Refusal.too_large)
+    value = product.weight.units.checked_mul(product.price.units) else fail Refusal.too_large
+    values.push(value)
+    net_values.push(less_own_cost(value, product.own_cost))
   }
 
-  shares = amounts.SignedMoney(cost).split_by_weights(values) else fail Refusal.no_sales_value
-  List.filled_by(products.size, at => Product { ..products[at], cost: shares[at] })
+  basis = if net_values.any(value => value > 0) { net_values } else { values }
+  shares = amounts.SignedMoney(cost).split_by_weights(basis) else fail Refusal.no_sales_value
+  List.filled_by(products.size, at => Product {
+    ..products[at],
+    cost: products[at].own_cost + shares[at],
+  })
 }
 
-pub fn allocate(stock: Stock, prices: Map<Text, Listing>, cost: Money) -> Costing {
+// A sales value is in thousandths of a cent, and an own cost in those units may not fit in an Int.
+fn less_own_cost(value: Int, own_cost: Money) -> Int {
+  Int(max(i128(value) - 1000 * i128(own_cost.units), 0))
+}
+
+pub fn allocate(stock: Stock, prices: Map<Text, Listing>, costs: Ledger) -> Costing {
   // It takes a listing for every piece, something that sells, and no sales value that overflows.
   claim succeeds
     == ((every name, _ in stock.on_hand { prices.has(name) })
@@ -121,17 +158,18 @@ pub fn allocate(stock: Stock, prices: Map<Text, Listing>, cost: Money) -> Costin
 
   claim if succeeds { result.follows(stock.on_hand, prices) }
   claim if succeeds { result.lists_each_once(stock.on_hand) }
-  claim if succeeds { result.products.sum(product => product.cost) == cost }
-  claim if succeeds { is_proportional(result.products, cost) }
+  claim if succeeds { result.products.sum(product => product.cost) == costs.spent }
+  claim if succeeds { is_proportional(result.products, costs.shared_cost) }
 
-  // No product costs more than the carcass, and one that brings in nothing costs nothing.
+  // No product costs more than was spent, and one that brings in nothing has only its own cost.
   claim if succeeds {
     every product in result.products {
-      product.cost <= cost and if product.weight == 0 or product.price == 0 { product.cost == 0 }
+      product.own_cost <= product.cost <= costs.spent
+        and if product.weight == 0 or product.price == 0 { product.cost == product.own_cost }
     }
   }
 
-  Costing { products, waste } = classify(stock.on_hand, prices)
+  Costing { products, waste } = classify(stock.on_hand, prices, costs)
   prove every product in products {
     prices.get(product.name) is some(listing)
       and listing.value_of(stock.weight_of(product.name)) == sales_value(product)
@@ -148,5 +186,5 @@ pub fn allocate(stock: Stock, prices: Map<Text, Listing>, cost: Money) -> Costin
   prove (products.sum(product => sales_value(product)) > 0)
     == any product in products { sales_value(product) > 0 }
 
-  Costing { products: share_cost(products, cost), waste }
+  Costing { products: share_cost(products, costs.shared_cost), waste }
 }

@@ -1,5 +1,9 @@
 // Cuts a carcass into these pieces, and lists their prices in the same order.
-fn cost_pieces(pieces: [(Str, Weight, Fate)], cost: Money) -> Costing {
+fn cost_pieces(
+  pieces: [(Str, Weight, Fate)],
+  cost: Money,
+  own_costs: [(Str, Money)] = [],
+) -> Costing {
   var stock = Stock(1000), prices = Map<Text, Listing>(), made = List<Piece>()
   for line, (name, weight, fate) in pieces {
     prices[name] = Listing { line, fate }
@@ -7,11 +11,25 @@ fn cost_pieces(pieces: [(Str, Weight, Fate)], cost: Money) -> Costing {
   }
 
   _ = stock.apply(cutting.Step { sources: ["carcass"], pieces: made })
-  allocate(stock, prices, cost)
+  var spending = Ledger(cost)
+  for (name, own_cost) in own_costs {
+    addition = cutting.Addition { line: 1, label: "labour", weight: 0, cost: own_cost }
+    step = cutting.Step {
+      sources: [name],
+      additions: [addition],
+      pieces: made.filter(piece => piece.name == name),
+    }
+
+    spending.apply(step, step.pieces)
+  }
+
+  allocate(stock, prices, spending)
 }
 
-fn costs(pieces: [(Str, Weight, Fate)], cost: Money) -> Text {
-  cost_pieces(pieces, cost).products.map(product => "{product.name} {product.cost}").join(", ")
+fn costs(pieces: [(Str, Weight, Fate)], cost: Money, own_costs: [(Str, Money)] = []) -> Text {
+  cost_pieces(pieces, cost, own_costs).products
+    .map(product => "{product.name} {product.cost}")
+    .join(", ")
 }
 
 test "cost follows sales value, and waste carries none" {
@@ -40,7 +58,7 @@ test "a product that is given away gets no spare cent" {
 }
 
 test "what can't be costed is refused" {
-  expect allocate(Stock(10), Map(), 5) fails :no_price("carcass")
+  expect allocate(Stock(10), Map(), Ledger(5)) fails :no_price("carcass")
   expect costs([("bone", 1, :discarded), ("free", 1, :sold(0))], 5) fails :no_sales_value
   expect costs([("gold", 1000, :sold(90_000_000_000_000_000))], 5) fails :too_large
 }
@@ -50,4 +68,30 @@ test "the largest sales value and cost that fit are still shared exactly" {
   expect costs([("a", 0.001, :sold(dearest)), ("b", 0.001, :sold(dearest))], dearest)
     == "a 46116860184273879.04, b 46116860184273879.03"
   expect costs([("a", 0.002, :sold(46_116_860_184_273_879.04))], 5) fails :too_large
+}
+
+test "the shared cost follows sales value less own cost, or 0 where that's negative" {
+  pieces: List<(Str, Weight, Fate)> = [("a", 1, :sold(30)), ("b", 1, :sold(30))]
+  expect costs(pieces, 20, [("b", 20)]) == "a 15.00, b 25.00"
+  expect costs(pieces, 20, [("b", 30)]) == "a 20.00, b 30.00"
+  expect costs(pieces, 20, [("b", 45)]) == "a 20.00, b 45.00"
+}
+
+test "plain sales value is used only if own cost leaves nothing of any product's" {
+  expect costs([("a", 1, :sold(1)), ("b", 1, :sold(3))], 20, [("a", 1), ("b", 9)])
+    == "a 6.00, b 24.00"
+
+  // The sales value of a is 1.001, which would leave nothing if it were rounded.
+  expect costs([("a", 1.001, :sold(1)), ("b", 1, :sold(3))], 20, [("a", 1), ("b", 9)])
+    == "a 21.00, b 9.00"
+}
+
+test "a product that is given away keeps its own cost, but something has to sell" {
+  expect costs([("free", 1, :sold(0)), ("a", 1, :sold(1))], 5, [("free", 2)]) == "free 2.00, a 5.00"
+  expect costs([("free", 1, :sold(0))], 5, [("free", 2)]) fails :no_sales_value
+}
+
+test "the largest own cost that fits is taken off exactly" {
+  expect costs([("a", 1, :sold(1)), ("b", 1, :sold(1))], 0.07, [("a", 92_233_720_368_547_758)])
+    == "a 92233720368547758.00, b 0.07"
 }
