@@ -1,15 +1,17 @@
 // Works through a sheet from top to bottom, and says where it is wrong if it can't be costed.
-import ./amounts { SignedWeight, Weight }
+import ./amounts { Money, SignedWeight, Weight }
 import ./costing { Costing }
 import ./cutting { Balance, Step, Stock }
 import ./ledger { Ledger }
 import ./sections { Problem }
-import ./sheet { Sheet }
+import ./sheet { Sheet, WrittenStep }
 
 // Where all that was bought or added went. There is a balance for each of the sheet's steps.
 pub data Account {
   costing: Costing,
   added_weight: Weight,
+  added_cost: Money,
+  added_cost_shared: Money,  // The part of added_cost that had no weight left to take it.
   drip: Weight,
   unexplained: Weight,
   balances: List<Balance>,
@@ -128,11 +130,15 @@ pub fn settle(written: Sheet) -> Account {
   }
 
   claim if succeeds {
-    result.costing.products.sum(product => product.cost) == written.purchase.cost
+    result.costing.products.sum(product => product.cost)
+      == written.purchase.cost + result.added_cost
   }
 
   claim if succeeds {
-    costing.is_proportional(result.costing.products, written.purchase.cost)
+    costing.is_proportional(
+      result.costing.products,
+      written.purchase.cost + result.added_cost_shared,
+    )
   }
 
   claim if succeeds {
@@ -215,17 +221,54 @@ pub fn settle(written: Sheet) -> Account {
     balances.push(balance)
   }
 
-  costed = costing.allocate(stock, written.prices, Ledger(written.purchase.cost)) catch refusal {
+  costs = follow_costs(written)
+  costed = costing.allocate(stock, written.prices, costs) catch refusal {
     fail explain_costing(refusal, written)
   }
 
   Account {
     costing: costed,
     added_weight: stock.added,
+    added_cost: costs.spent - written.purchase.cost,
+    added_cost_shared: costs.shared_cost - written.purchase.cost,
     drip: stock.drip,
     unexplained: stock.unexplained,
     balances,
   }
+}
+
+// Passes the additions' cost down through the steps, whose weights are known to be right.
+fn follow_costs(written: Sheet) -> Ledger {
+  var costs = Ledger(written.purchase.cost)
+  if not written.has_additions() { return costs }
+
+  last_uses = find_last_uses(written.steps)
+  for at, next in written.steps {
+    // A piece that's marked `discard` isn't waste yet if a later step uses it.
+    takers = next.step.pieces.filter(piece => {
+      written.prices.get(piece.name)?.fate != :discarded
+        or (last_uses.get(piece.name) is some(user) and user > at)
+    })
+
+    costs.apply(next.step, takers) catch _ {
+      fail Problem {
+        line: next.line,
+        message: "the cost of what was bought and added is too large to add up",
+      }
+    }
+  }
+
+  costs
+}
+
+// Returns the position of the last step that uses each source.
+fn find_last_uses(steps: [WrittenStep]) -> Map<Text, Int> {
+  var last_uses = Map<Text, Int>()
+  for at, next in steps {
+    for name in next.step.sources { last_uses[name] = at }
+  }
+
+  last_uses
 }
 
 fn explain_step(refusal: cutting.Refusal, written: Sheet, at: Size) -> Text {

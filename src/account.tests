@@ -61,3 +61,43 @@ test "the cost needs something to carry it" {
   expect problem_in("prices:\ncarcass = 90000000000000000")
     == "a sales value is too large to work out"
 }
+
+fn own_costs(lines: Str) -> Text {
+  settle_lines(lines).costing.products
+    .map(product => "{product.name} {product.own_cost}")
+    .join(", ")
+}
+
+test "a piece that is marked discard takes added cost only if a later step uses it" {
+  first = "cut carcass:\n+ labour = 0 for 10\nleg = 5\nfat = 5\n"
+  prices = "prices:\nleg = 9\nlard = 1\nfat = discard"
+  expect own_costs("{first}{prices}") == "leg 10.00"
+  expect own_costs("{first}grind fat:\nlard = 1\nfat = 4\n{prices}") == "leg 5.00, lard 5.00"
+  expect own_costs("{first}grind fat:\nlard = 1\nfat = 4\ngrind fat:\nlard = 1\n{prices}")
+    == "leg 5.00, lard 5.00"
+
+  spoiled = settle_lines("{first}grind fat:\nfat = 5\n{prices}")
+  expect spoiled.added_cost == 10 and spoiled.added_cost_shared == 5
+}
+
+test "meat that is held back takes some of a batch's cost, unless it was set aside earlier" {
+  batch = "+ rusk = 0 for 8\nsausages = 6\n"
+  prices = "prices:\nsausages = 9\nmince = 5"
+  expect own_costs("grind carcass:\n{batch}mince = 2\n{prices}") == "sausages 6.00, mince 2.00"
+  expect own_costs("cut carcass:\ntrim = 6\nmince = 2\ngrind trim:\n{batch}{prices}")
+    == "sausages 8.00, mince 0.00"
+}
+
+test "a step can't give out more than its source and additions" {
+  expect problem_in("cut carcass:\na = 11.001\n+ rusk = 1 for 2")
+    == "5: the pieces weigh 11.001 lb, but their source and additions are only 11.000 lb"
+  expect problem_in("cut carcass:\na = 10.5\n+ rusk = 1 for 2\ndrip = 0.6")
+    == "5: the drip is 0.600 lb, but the pieces leave only 0.500 lb of their source and additions"
+}
+
+test "additions that are too large to add up are refused" {
+  expect problem_in("cut carcass:\n+ water = 9223372036854765.808 for 0")
+    == "5: the weight that was bought and added is too large to add up"
+  expect problem_in("cut carcass:\n+ gold = 0 for 92233720368547708.08")
+    == "5: the cost of what was bought and added is too large to add up"
+}

@@ -31,6 +31,15 @@ pub fn read_money(text: Str) -> Money? {
   Money.of(try SignedMoney.read(text))
 }
 
+// Returns what a weight costs at a price, rounded half up to the cent, or none if that's too large.
+pub fn cost_at(weight: Weight, price: Money) -> Money? {
+  spec cents = (weight.units * price.units + 500) / 1000
+  claim (result is none) == (cents > Int.max_value())
+  claim if result is some(cost) { cost.units == cents }
+
+  Money.of(try SignedMoney(price).mul(SignedWeight(weight), :half_up))
+}
+
 // The library also reads signs and exponents, which on a cutting sheet can only be typing slips.
 fn is_plain_number(text: Str) -> Bool { text.bytes.all(byte => byte.is_digit() or byte == '.') }
 

@@ -10,8 +10,9 @@ import ./sheet { Purchase, Sheet }
 type Percent = Decimal(1)
 
 pub fn render(written: Sheet, settled: Account) -> Text {
-  proved require settled.weight() == written.purchase.weight
-  proved require settled.costing.products.sum(product => product.cost) == written.purchase.cost
+  proved require settled.weight() == written.purchase.weight + settled.added_weight
+  proved require settled.weight().units <= Int.max_value()
+  proved require settled.costing.products.sum(product => product.cost).units <= Int.max_value()
   proved require settled.balances.size == written.steps.size
   claim never panics
 
@@ -71,23 +72,25 @@ fn unit_cost(product: Product) -> Text {
 }
 
 fn weight_table(settled: Account, purchase: Purchase) -> Text {
-  proved require settled.weight() == purchase.weight
+  proved require settled.weight() == purchase.weight + settled.added_weight
+  proved require settled.weight().units <= Int.max_value()
   claim never panics
 
+  whole: Weight = purchase.weight + settled.added_weight
   prove settled.costing.waste.sum(piece => piece.weight) >= 0
-  prove 0 <= settled.costing.products.sum(product => product.weight) <= purchase.weight
+  prove 0 <= settled.costing.products.sum(product => product.weight) <= whole
   var uses_of_weight = List<(Text, Weight)>()
   uses_of_weight.push(("Products", settled.costing.products.sum(product => product.weight)))
   for piece in settled.costing.waste { uses_of_weight.push(("Waste: {piece.name}", piece.weight)) }
   uses_of_weight.push(("Drip", settled.drip))
   uses_of_weight.push(("Unexplained", settled.unexplained))
-  prove uses_of_weight.sum(((_, weight)) => weight) == purchase.weight
-  prove every (_, weight) in uses_of_weight { weight <= purchase.weight }
+  prove uses_of_weight.sum(((_, weight)) => weight) == whole
+  prove every (_, weight) in uses_of_weight { weight <= whole }
   uses_of_weight.push(("Total", uses_of_weight.sum(((_, weight)) => weight)))
 
   var rows: List<List<Text>> = [["Weight", purchase.unit.name, "Yield"]]
   for (label, weight) in uses_of_weight {
-    rows.push([label, "{weight}", percent_of(weight, purchase.weight)])
+    rows.push([label, "{weight}", percent_of(weight, whole)])
   }
 
   named_rows(rows)
@@ -98,7 +101,7 @@ fn percent_of(part: Weight, whole: Weight) -> Text {
   claim never panics
 
   percent = Percent(100).mul_div(part.units, whole.units, :half_up)
-    else panic("the purchase weighs something, and no part of it weighs more")
+    else panic("the purchase weighs something, and no part weighs more than the whole")
   "{percent}%"
 }
 

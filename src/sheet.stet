@@ -2,7 +2,7 @@
 import unicode
 import ./amounts { Money, Weight }
 import ./costing { Listing }
-import ./cutting { Piece, Step }
+import ./cutting { Addition, Piece, Step }
 import ./sections { Entry, Problem, Section }
 
 pub type Unit = kg | lb
@@ -14,6 +14,8 @@ pub data WrittenStep { line: Int, verb: Verb, step: Step }
 
 // Each name is spelled the same way throughout, so names can be compared with `==`.
 pub data Sheet { purchase: Purchase, steps: List<WrittenStep>, prices: Map<Text, Listing> }
+
+pub fn Sheet.has_additions(self) -> Bool { @steps.any(next => not next.step.additions.is_empty()) }
 
 pub fn read(text: Str) -> Sheet {
   var purchase: Purchase? = none
@@ -46,6 +48,7 @@ pub fn read(text: Str) -> Sheet {
 
 fn read_purchase(section: Section) -> Purchase {
   for entry in section.entries {
+    refuse_addition(entry)
     if entry.name.lower_ascii() is not "unit" | "weight" | "cost" {
       fail unexpected(entry.line, `"unit", "weight" or "cost"`, entry.name)
     }
@@ -89,6 +92,11 @@ fn read_step(section: Section, sources: Str, edit names: Names) -> Step {
   }
 
   for entry in section.entries {
+    if addition_label(entry) is some(label) {
+      step.additions.push(read_addition(entry, label))
+      continue
+    }
+
     weight = read_weight(entry)
     if entry.name.equals_no_case_ascii("drip") {
       step.drip = amounts.SignedWeight(step.drip).checked_add(weight)
@@ -101,7 +109,39 @@ fn read_step(section: Section, sources: Str, edit names: Names) -> Step {
   step
 }
 
+// Returns none if the entry isn't an addition.
+fn addition_label(entry: Entry) -> Str? { entry.name.strip_prefix("+")?.trim() }
+
+fn refuse_addition(entry: Entry) {
+  if addition_label(entry) is not none {
+    fail Problem { line: entry.line, message: "an addition has to be in a cut or a grind" }
+  }
+}
+
+// The label doesn't go through Names, or it could become the first spelling of a piece.
+fn read_addition(entry: Entry, label: Str) -> Addition {
+  line = entry.line
+  if label.is_empty() { fail Problem { line, message: `expected a name after "+"` } }
+  if label.has('+') { fail unexpected(line, `a name without "+"`, label) }
+
+  forms = `"WEIGHT for COST" or "WEIGHT at PRICE"`
+  [typed_weight, word, typed_money] =
+    entry.value.words().list() else fail unexpected(line, forms, entry.value)
+  keyword = word.lower_ascii()
+  if keyword is not "for" | "at" { fail unexpected(line, forms, entry.value) }
+
+  weight = read_weight(Entry { ..entry, value: typed_weight })
+  money = amounts.read_money(typed_money)
+    else fail unexpected(line, "a cost or a price such as 2.35, with up to 2 decimals", typed_money)
+  if keyword == "for" { return Addition { line, label, weight, cost: money } }
+
+  cost = amounts.cost_at(weight, money)
+    else fail Problem { line, message: "the addition's cost is too large to work out" }
+  Addition { line, label, weight, cost }
+}
+
 fn add_price(edit prices: Map<Text, Listing>, entry: Entry, edit names: Names) {
+  refuse_addition(entry)
   line = entry.line
   name = read_name(entry, edit names)
   if prices.get(name) is some(earlier) {

@@ -97,3 +97,58 @@ test "a comment runs from the first # to the end of its line" {
   expect read("{purchase_lines}cut carcass: # lot #4\n# rib = 1 # sold\nloin = 2").steps[0].step
     == Step { sources: ["carcass"], pieces: [Piece { name: "loin", weight: 2 }] }
 }
+
+fn additions_in(lines: Str) -> List<Addition> {
+  read("{purchase_lines}grind carcass:\n{lines}").steps[0].step.additions
+}
+
+test "an addition has a whole cost or a price, in any capitals and spacing" {
+  expect additions_in(
+    "+ casings = 0.15 for 9.80\nmix = 1\n+Dry \tRusk=1.1  AT\u{a0}2.350 # new\n+ casings = 0 For 0"
+  )
+    == [
+      Addition { line: 6, label: "casings", weight: 0.15, cost: 9.8 },
+      Addition { line: 8, label: "Dry Rusk", weight: 1.1, cost: 2.59 },
+      Addition { line: 9, label: "casings", weight: 0, cost: 0 },
+    ]
+}
+
+test "the cost at a price is rounded half up" {
+  lines = "+ a = 0.499 at 0.01\n+ b = 0.5 at 0.01\n+ c = 2.5 at 0.01\n+ d = 0 at 5\n+ e = 1 at 92233720368547758.07"
+  expect additions_in(lines).map(addition => addition.cost.units) == [0, 1, 3, 0, Int.max_value()]
+  expect problem_after_purchase("cut carcass:\n+ gold = 1.001 at 92233720368547758.07")
+    == "6: the addition's cost is too large to work out"
+}
+
+test "an addition's name is only a label" {
+  step =
+    read("{purchase_lines}cut carcass:\n+ FAT = 1 for 1\n+ drip = 2 for 1\nfat = 3").steps[0].step
+  expect step.additions.map(addition => addition.label) == ["FAT", "drip"]
+  expect step.pieces == [Piece { name: "fat", weight: 3 }] and step.drip == 0
+}
+
+test "any other form of addition is refused" {
+  value = each("", "1", "1 for", "for 2", "1for2", "1 at2", "1 per 2", "1 kg for 2", "1 for 2 at 3")
+  expect problem_after_purchase("cut carcass:\n+ rusk = {value}")
+    == "6: expected \"WEIGHT for COST\" or \"WEIGHT at PRICE\", but found \"{value}\""
+}
+
+test "mistakes in an addition's name and numbers" {
+  expect problem_after_purchase("cut carcass:\n+ = 1 for 2") == `6: expected a name after "+"`
+  expect problem_after_purchase("cut carcass:\n+ salt + pepper = 1 for 2")
+    == `6: expected a name without "+", but found "salt + pepper"`
+  expect problem_after_purchase("cut carcass:\n+ rusk = 1.0005 for 2")
+    == `6: expected a weight such as 12.5, with up to 3 decimals, but found "1.0005"`
+  expect problem_after_purchase("cut carcass:\n+ rusk = 1 {each("for", "at")} 2.355")
+    == `6: expected a cost or a price such as 2.35, with up to 2 decimals, but found "2.355"`
+  expect problem_after_purchase("cut carcass:\nrusk = 1 for 2")
+    == `6: expected a weight such as 12.5, with up to 3 decimals, but found "1 for 2"`
+}
+
+test "an addition outside a step is refused" {
+  expect problem_in("+ rusk = 1 for 2") == `1: expected a heading first, such as "purchase:"`
+  expect problem_after_purchase("+ rusk = 1 for 2")
+    == "5: an addition has to be in a cut or a grind"
+  expect problem_after_purchase("prices:\n+ rusk = {each("1 for 2", "2")}")
+    == "6: an addition has to be in a cut or a grind"
+}
