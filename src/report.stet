@@ -13,18 +13,30 @@ pub fn render(written: Sheet, settled: Account) -> Text {
   proved require settled.weight() == written.purchase.weight + settled.added_weight
   proved require settled.weight().units <= Int.max_value()
   proved require settled.costing.products.sum(product => product.cost).units <= Int.max_value()
+  proved require every product in settled.costing.products { product.own_cost <= product.cost }
   proved require settled.balances.size == written.steps.size
   claim never panics
 
   purchase = written.purchase
   unit = purchase.unit.name
+  has_additions = written.has_additions()
+  var heading = "Bought {purchase.weight} {unit} for {purchase.cost}\n"
+  if has_additions {
+    heading.add("Added {settled.added_weight} {unit} for {settled.added_cost}\n")
+  }
+
   var parts: List<Text> = [
-    "Bought {purchase.weight} {unit} for {purchase.cost}\n",
-    product_table(settled.costing.products, unit),
+    heading,
+    product_table(settled.costing.products, unit, has_additions),
     weight_table(settled, purchase),
   ]
 
-  if not written.steps.is_empty() { parts.push(step_table(written, settled)) }
+  if not written.steps.is_empty() { parts.push(step_table(written, settled, has_additions)) }
+  if has_additions { parts.push(addition_table(written)) }
+  if settled.added_cost_shared > 0 {
+    parts.push("Added cost shared by all: {settled.added_cost_shared}\n")
+  }
+
   unused = unused_prices(written, settled)
   if not unused.is_empty() {
     parts.push("Prices not used: {printf.replace_control_chars(unused.join(", "))}\n")
@@ -34,32 +46,38 @@ pub fn render(written: Sheet, settled: Account) -> Text {
 }
 
 // The totals add up the rows as they're printed, so that they can be checked by hand.
-fn product_table(products: [Product], unit: Str) -> Text {
+fn product_table(products: [Product], unit: Str, has_additions: Bool) -> Text {
   proved require products.sum(product => product.weight).units <= Int.max_value()
   proved require products.sum(product => product.cost).units <= Int.max_value()
+  proved require every product in products { product.own_cost <= product.cost }
   claim never panics
 
-  var rows: List<List<Text>> = [
-    ["Product", unit, "Price/{unit}", "Sales value", "Cost", "Cost/{unit}"],
-  ]
+  var headings: List<Text> = ["Product", unit, "Price/{unit}", "Sales value"]
+  if has_additions { headings.append(["Shared", "Own"]) }
+  headings.append(["Cost", "Cost/{unit}"])
+
+  var rows: List<List<Text>> = [headings]
   var total_value: SignedMoney = 0
   for product in products {
     value = SignedMoney(product.price).mul(SignedWeight(product.weight), :half_up)
       else fail too_large("a sales value")
     total_value = total_value.checked_add(value) else fail too_large("the total sales value")
-    rows.push([
-      product.name,
-      "{product.weight}",
-      "{product.price}",
-      "{value}",
-      "{product.cost}",
-      unit_cost(product),
-    ])
+    var row: List<Text> = [product.name, "{product.weight}", "{product.price}", "{value}"]
+    if has_additions {
+      row.append(["{product.shared_cost()}", "{product.own_cost}"])
+    }
+
+    row.append(["{product.cost}", unit_cost(product)])
+    rows.push(row)
   }
 
   total_weight = products.sum(product => product.weight)
   total_cost = products.sum(product => product.cost)
-  rows.push(["Total", "{total_weight}", "", "{total_value}", "{total_cost}"])
+  total_own = products.sum(product => product.own_cost)
+  var totals: List<Text> = ["Total", "{total_weight}", "", "{total_value}"]
+  if has_additions { totals.append(["{total_cost - total_own}", "{total_own}"]) }
+  totals.push("{total_cost}")
+  rows.push(totals)
   named_rows(rows)
 }
 
@@ -107,23 +125,41 @@ fn percent_of(part: Weight, whole: Weight) -> Text {
 
 // Shows which step any unexplained weight went missing in. The heading comes last, where a grind
 // of many sources doesn't widen every other row.
-fn step_table(written: Sheet, settled: Account) -> Text {
+fn step_table(written: Sheet, settled: Account, has_additions: Bool) -> Text {
   proved require settled.balances.size == written.steps.size
 
-  var rows: List<List<Text>> = [["Line", "Source", "Pieces", "Drip", "Unexplained", "Step"]]
+  var headings: List<Text> = ["Line", "Source", "Pieces", "Drip", "Unexplained", "Step"]
+  if has_additions { headings.insert(2, "Added") }
+  var alignments = List.filled(headings.size - 1, unicode.Align.right)
+  alignments.push(:left)
+
+  var rows: List<List<Text>> = [headings]
   for at, next in written.steps {
     balance = settled.balances[at]
-    rows.push([
+    var row: List<Text> = [
       "{next.line}",
       "{balance.sources}",
       "{balance.pieces}",
       "{balance.drip}",
       "{balance.unexplained}",
       "{next.verb.name} {next.step.sources.join(" + ")}",
-    ])
+    ]
+    if has_additions { row.insert(2, "{balance.added}") }
+    rows.push(row)
   }
 
-  unicode.format_table(rows, [:right, :right, :right, :right, :right, :left])
+  unicode.format_table(rows, alignments)
+}
+
+fn addition_table(written: Sheet) -> Text {
+  var rows: List<List<Text>> = [["Line", written.purchase.unit.name, "Cost", "Addition"]]
+  for next in written.steps {
+    for addition in next.step.additions {
+      rows.push(["{addition.line}", "{addition.weight}", "{addition.cost}", addition.label])
+    }
+  }
+
+  unicode.format_table(rows, [:right, :right, :right, :left])
 }
 
 fn unused_prices(written: Sheet, settled: Account) -> List<Text> {
@@ -133,9 +169,9 @@ fn unused_prices(written: Sheet, settled: Account) -> List<Text> {
   })
 }
 
-// Formats a column of names, and then up to five of numbers.
+// Formats a column of names, and then up to seven of numbers.
 fn named_rows(rows: [List<Text>]) -> Text {
-  unicode.format_table(rows, [:left, :right, :right, :right, :right, :right])
+  unicode.format_table(rows, [:left, :right, :right, :right, :right, :right, :right, :right])
 }
 
 fn too_large(what: Str) -> Problem {

@@ -68,3 +68,20 @@ test "the heaviest purchase that can be read is pooled and reported" {
     "Total 9223372036854775.807 100.0%",
   ]
 }
+
+test "an addition of nothing is still shown, and its name can't send control characters" {
+  report = report_of("1", "5", "cut carcass:\n+ \u{1b}[2J = 0 for 0\na = 1\nprices:\na = 9")
+  expect report.lines()[1] == "Added 0.000 lb for 0.00" and report.contains("Shared   Own")
+  expect report.ends_with("Line     lb  Cost  Addition\n   6  0.000  0.00  \u{fffd}[2J\n")
+}
+
+test "the most weight and cost that can be added are reported" {
+  report = report_of(
+    "0.001",
+    "0.01",
+    "cut carcass:\n+ a = 9223372036854775.806 for 92233720368547758.06\nb = 1\nprices:\nb = 1",
+  )
+  rows = report.lines().map(row => row.words().list().join(" "))
+  expect rows[5] == "Total 1.000 1.00 0.01 92233720368547758.06 92233720368547758.07"
+  expect rows[11] == "Total 9223372036854775.807 100.0%"
+}
