@@ -23,10 +23,18 @@ data TypedName { name: Name, spelling: Spelling }
 // Pieces are drawn as a part of what's left of the source, so that most steps fit. A few don't.
 type Tenths = Int where 0 <= it <= 11
 type Grams = Int where 1 <= it <= 500_000
+type AddedGrams = Int where 0 <= it <= 500_000
 type Cents = Int where 0 <= it <= 500_000
 
 type Unit = kg | lb
 type Verb = cut | grind
+
+type Basis = whole | by_weight
+type Place = Int where 0 <= it <= 3
+
+// Its label is one of the pieces' names. It's written above the piece at `place`, or below them
+// all.
+data DrawnAddition { label: TypedName, grams: AddedGrams, basis: Basis, cents: Cents, place: Place }
 
 data DrawnStep {
   verb: Verb,
@@ -35,6 +43,7 @@ data DrawnStep {
   other_sources: [TypedName?; 2],
   pieces: [(TypedName, Tenths)?; 3],
   drips: [Tenths?; 2],
+  additions: [DrawnAddition?; 2],
 }
 
 // A price of none means that the piece is discarded. The price list is in order of rank.
@@ -51,6 +60,8 @@ data DrawnSheet {
 }
 
 data ModelPiece { name: Name, grams: Int }
+data ModelAddition { line: Int, label: Text, grams: Int, cents: Int }
+data ModelStep { sources: List<Name>, added_cents: Int, pieces: List<ModelPiece> }
 data ModelProduct { name: Name, grams: Int, price: Int }
 data ModelListing { name: Name, price: Cents? }
 
@@ -71,22 +82,28 @@ data Model {
   first_spellings: List<(Name, Text)> = [(:carcass, "carcass")],
   last_used: [Int?; 5] = [none; 5],  // These two have a line number for each Name.
   last_made: [Int?; 5] = [none; 5],
+  steps: List<ModelStep> = [],
+  additions: List<ModelAddition> = [],
   step_rows: List<List<Text>> = [],
   drip: Int = 0,
   unexplained: Int = 0,
   bad_step: Problem? = none,
 }
 
+fn TypedName.as_typed(self) -> Text {
+  match @spelling {
+    :plain => @name.plain
+    :capitals => @name.capitals
+    :odd => @name.odd
+  }
+}
+
+fn TypedName.as_shown(self) -> Text { @as_typed().replace(" \t\u{a0}", " ") }
+
 // Returns the name as it's typed, and remembers how the report should show it.
 fn Model.spell(edit self, typed: TypedName) -> Text {
-  text = match typed.spelling {
-    :plain => typed.name.plain
-    :capitals => typed.name.capitals
-    :odd => typed.name.odd
-  }
-
-  @first_spellings.push((typed.name, text.replace(" \t\u{a0}", " ")))
-  text
+  @first_spellings.push((typed.name, typed.as_shown()))
+  typed.as_typed()
 }
 
 fn Model.shown(self, name: Name) -> Text {
@@ -108,6 +125,26 @@ fn Model.add_prices(edit self, drawn: DrawnSheet, is_above_steps: Bool) {
   }
 }
 
+fn DrawnAddition.cost(self) -> Int {
+  if @basis is :whole { @cents } else { rounded(@grams * @cents, 1000) }
+}
+
+fn Model.write_additions(edit self, additions: [DrawnAddition], place: Int) {
+  for addition in additions.filter(each_addition => each_addition.place == place) {
+    line = @text.count("\n") + 1
+    word = if addition.basis is :whole { "for" } else { "at" }
+    @text.add(
+      "+ {addition.label.as_typed()} = {kilos(addition.grams)} {word} {dollars(addition.cents)}\n"
+    )
+    @additions.push(ModelAddition {
+      line,
+      label: addition.label.as_shown(),
+      grams: addition.grams,
+      cents: addition.cost(),
+    })
+  }
+}
+
 fn Model.add_step(edit self, step: DrawnStep) {
   first = @pieces.get(Int(step.source) % max(@pieces.size, 1))?.name else Name.carcass
   var typed_sources: List<TypedName> = [TypedName { name: first, spelling: step.source_spelling }]
@@ -122,30 +159,51 @@ fn Model.add_step(edit self, step: DrawnStep) {
   @pieces.retain(piece => not sources.has(piece.name))
   for name in sources { @last_used[Int(name)] = line }
 
-  var made = 0, drip = 0
-  for (typed, tenths) in step.pieces.filter_map(piece => piece) {
-    grams = max(used - made, 0) * tenths / 10
+  additions = step.additions.filter_map(addition => addition)
+  added = additions.sum(addition => addition.grams)
+  var made = 0, drip = 0, new_pieces = List<ModelPiece>()
+  for place, piece in step.pieces {
+    @write_additions(additions, place)
+    (typed, tenths) = piece else continue
+    grams = max(used + added - made, 0) * tenths / 10
     name = @spell(typed)
     @text.add("{name} = {kilos(grams)}\n")
-    @pieces.push(ModelPiece { name: typed.name, grams })
+    new_pieces.push(ModelPiece { name: typed.name, grams })
     @last_made[Int(typed.name)] = line
     made += grams
   }
 
   for tenths in step.drips.filter_map(part => part) {
-    grams = max(used - made - drip, 0) * tenths / 10
+    grams = max(used + added - made - drip, 0) * tenths / 10
     @text.add("drip = {kilos(grams)}\n")
     drip += grams
   }
 
-  if (source_mistake else weight_mistake(used, made, drip, @unit.name)) is some(message) {
+  @write_additions(additions, step.pieces.size)
+  @pieces.extend(new_pieces)
+  @steps.push(ModelStep {
+    sources,
+    added_cents: additions.sum(addition => addition.cost()),
+    pieces: new_pieces,
+  })
+
+  too_heavy = weight_mistake(used + added, made, drip, @unit.name, not additions.is_empty())
+  if (source_mistake else too_heavy) is some(message) {
     @bad_step = Problem { line, message }
     return
   }
 
-  missing = used - made - drip
+  missing = used + added - made - drip
   heading = "{step.verb.name} {sources.map(name => @shown(name)).join(" + ")}"
-  @step_rows.push(["{line}", kilos(used), kilos(made), kilos(drip), kilos(missing), heading])
+  @step_rows.push([
+    "{line}",
+    kilos(used),
+    kilos(added),
+    kilos(made),
+    kilos(drip),
+    kilos(missing),
+    heading,
+  ])
   @drip += drip
   @unexplained += missing
 }
@@ -162,11 +220,12 @@ fn Model.mistake_in(self, sources: [Name]) -> Text? {
   none
 }
 
-fn weight_mistake(used: Int, made: Int, drip: Int, unit: Str) -> Text? {
+fn weight_mistake(used: Int, made: Int, drip: Int, unit: Str, has_additions: Bool) -> Text? {
+  (source, verb) = if has_additions { ("source and additions", "are") } else { ("source", "is") }
   if made > used {
-    "the pieces weigh {kilos(made)} {unit}, but their source is only {kilos(used)} {unit}"
+    "the pieces weigh {kilos(made)} {unit}, but their {source} {verb} only {kilos(used)} {unit}"
   } else if made + drip > used {
-    "the drip is {kilos(drip)} {unit}, but the pieces leave only {kilos(used - made)} {unit} of their source"
+    "the drip is {kilos(drip)} {unit}, but the pieces leave only {kilos(used - made)} {unit} of their {source}"
   } else {
     none
   }
@@ -190,19 +249,66 @@ fn Model.products(self) -> List<ModelProduct> {
 
 // Hands out the cents that rounding down leaves, one at a time, to whoever is owed the most.
 fn model_shares(cost: Int, values: [Int]) -> List<Int> {
-  total = values.sum()
-  var shares = values.map(value => cost * value / total)
+  total = i128(values.sum())
+  exact = values.map(value => i128(cost) * value)
+  var shares = exact.map(its => Int(its / total))
   while shares.sum() < cost {
     var neediest = 0
     for at in 0..values.size {
-      owed = cost * values[at] - shares[at] * total
-      if owed > cost * values[neediest] - shares[neediest] * total { neediest = at }
+      owed = exact[at] - shares[at] * total
+      if owed > exact[neediest] - shares[neediest] * total { neediest = at }
     }
 
     shares[neediest] += 1
   }
 
   shares
+}
+
+fn Model.is_waste(self, name: Name, made_by: Int) -> Bool {
+  @listings.any(listing => listing.name == name and listing.price is none)
+    and not @steps[made_by + 1..].any(later => later.sources.has(name))
+}
+
+// Returns the added cost that each Name ends up with, and what no piece could take.
+fn Model.follow_added_cost(self) -> ([Int; 5], Int) {
+  var carried = [0; 5], stranded = 0
+  for at, step in @steps {
+    cents = step.added_cents + step.sources.sum(name => carried[Int(name)])
+    for name in step.sources { carried[Int(name)] = 0 }
+
+    var takers = List<Name>()
+    for piece in step.pieces {
+      if not @is_waste(piece.name, at) { _ = takers.push_unique(piece.name) }
+    }
+
+    weights =
+      takers.map(name => step.pieces.filter(piece => piece.name == name).sum(piece => piece.grams))
+    if weights.sum() == 0 {
+      stranded += cents
+    } else {
+      for place, share in model_shares(cents, weights) { carried[Int(takers[place])] += share }
+    }
+  }
+
+  (carried, stranded)
+}
+
+fn Model.added_grams(self) -> Int { @additions.sum(addition => addition.grams) }
+fn Model.added_cents(self) -> Int { @additions.sum(addition => addition.cents) }
+
+// Leaves these columns out if the sheet has no additions.
+fn Model.only_with_additions(
+  self,
+  take rows: List<List<Text>>,
+  from: Int,
+  to: Int,
+) -> List<List<Text>> {
+  if @additions.is_empty() {
+    for edit row in rows { row.remove_range(from, to) }
+  }
+
+  rows
 }
 
 // An accent that is typed by itself takes up no room.
@@ -229,31 +335,48 @@ fn lay_out(rows: [List<Text>], name_column: Int) -> Text {
 fn Model.product_table(self) -> Text {
   unit = @unit.name
   products = @products()
-  shares = model_shares(@cost, products.map(product => product.grams * product.price))
+  (carried, stranded) = @follow_added_cost()
+  values = products.map(product => product.grams * product.price)
+  margins = products.map(
+    product => max(product.grams * product.price - carried[Int(product.name)] * 1000, 0)
+  )
+  shares = model_shares(@cost + stranded, if margins.sum() == 0 { values } else { margins })
   var rows: List<List<Text>> = [
-    ["Product", unit, "Price/{unit}", "Sales value", "Cost", "Cost/{unit}"],
+    ["Product", unit, "Price/{unit}", "Sales value", "Shared", "Own", "Cost", "Cost/{unit}"],
   ]
   var total_value = 0
   for at, product in products {
     value = rounded(product.grams * product.price, 1000)
     total_value += value
+    own = carried[Int(product.name)]
+    cost = shares[at] + own
     rows.push([
       @shown(product.name),
       kilos(product.grams),
       dollars(product.price),
       dollars(value),
       dollars(shares[at]),
-      if product.grams == 0 { "-" } else { dollars(rounded(shares[at] * 1000, product.grams)) },
+      dollars(own),
+      dollars(cost),
+      if product.grams == 0 { "-" } else { dollars(rounded(cost * 1000, product.grams)) },
     ])
   }
 
   sold_grams = products.sum(product => product.grams)
-  rows.push(["Total", kilos(sold_grams), "", dollars(total_value), dollars(@cost)])
-  lay_out(rows, 0)
+  rows.push([
+    "Total",
+    kilos(sold_grams),
+    "",
+    dollars(total_value),
+    dollars(@cost + stranded),
+    dollars(@added_cents() - stranded),
+    dollars(@cost + @added_cents()),
+  ])
+  lay_out(@only_with_additions(rows, 4, 6), 0)
 }
 
 fn Model.weight_row(self, label: Str, grams: Int) -> List<Text> {
-  per_thousand = rounded(grams * 1000, @weight)
+  per_thousand = rounded(grams * 1000, @weight + @added_grams())
   [label, kilos(grams), "{per_thousand / 10}.{per_thousand % 10}%"]
 }
 
@@ -268,16 +391,37 @@ fn Model.weight_table(self) -> Text {
 
   rows.push(@weight_row("Drip", @drip))
   rows.push(@weight_row("Unexplained", @unexplained))
-  rows.push(@weight_row("Total", @weight))
+  rows.push(@weight_row("Total", @weight + @added_grams()))
   lay_out(rows, 0)
 }
 
 fn Model.report(self) -> Text {
   var text = "Bought {kilos(@weight)} {@unit.name} for {dollars(@cost)}\n"
+  if not @additions.is_empty() {
+    text.add("Added {kilos(@added_grams())} {@unit.name} for {dollars(@added_cents())}\n")
+  }
+
   text.add("\n{@product_table()}\n{@weight_table()}")
   if not @step_rows.is_empty() {
-    headings: List<List<Text>> = [["Line", "Source", "Pieces", "Drip", "Unexplained", "Step"]]
-    text.add("\n{lay_out(headings + @step_rows, 5)}")
+    headings: List<List<Text>> = [
+      ["Line", "Source", "Added", "Pieces", "Drip", "Unexplained", "Step"],
+    ]
+    rows = @only_with_additions(headings + @step_rows, 2, 3)
+    text.add("\n{lay_out(rows, rows[0].size - 1)}")
+  }
+
+  if not @additions.is_empty() {
+    var rows: List<List<Text>> = [["Line", @unit.name, "Cost", "Addition"]]
+    for addition in @additions {
+      rows.push(["{addition.line}", kilos(addition.grams), dollars(addition.cents), addition.label])
+    }
+
+    text.add("\n{lay_out(rows, 3)}")
+  }
+
+  (_, stranded) = @follow_added_cost()
+  if stranded > 0 {
+    text.add("\nAdded cost shared by all: {dollars(stranded)}\n")
   }
 
   unused = @listings.filter(listing => listing.price is not none and not @has(listing.name))
@@ -342,7 +486,16 @@ fn check_sheet(drawn: DrawnSheet) {
   }
 }
 
-test "the report or the message agrees with the model" (drawn: DrawnSheet) { check_sheet(drawn) }
+// Nearly every long sheet is drawn with some addition, so each is also tried with none.
+fn check_with_and_without_additions(take drawn: DrawnSheet) {
+  check_sheet(drawn)
+  for edit step in drawn.steps { step.additions = [none; 2] }
+  check_sheet(drawn)
+}
+
+test "the report or the message agrees with the model" (drawn: DrawnSheet) {
+  check_with_and_without_additions(drawn)
+}
 
 // Generated values lean toward 0 and the ends of their ranges, so those sheets seldom end with
 // several products to share the cost. These are drawn so that they mostly do.
@@ -363,7 +516,7 @@ fn busy_sheet(seed: u64) -> DrawnSheet {
   }
 
   var steps = List<DrawnStep>()
-  for _ in 0..6 { steps.push(busy_step(edit rng)) }
+  for _ in 0..6 { steps.push(busy_step(edit rng, is_round)) }
   DrawnSheet {
     unit: Unit.all[rng.below(2)],
     weight: if is_round { 2000 * (1 + rng.below(8)) } else { 1 + rng.below(500_000) },
@@ -375,7 +528,7 @@ fn busy_sheet(seed: u64) -> DrawnSheet {
   }
 }
 
-fn busy_step(edit rng: random.Rng) -> DrawnStep {
+fn busy_step(edit rng: random.Rng, is_round: Bool) -> DrawnStep {
   DrawnStep {
     verb: Verb.all[rng.below(2)],
     source: u8(rng.below(256)),
@@ -387,6 +540,18 @@ fn busy_step(edit rng: random.Rng) -> DrawnStep {
       (any_name(edit rng), 5 + rng.below(6)),
     ],
     drips: [rng.below(6), rng.below(11)],
+    additions: [busy_addition(edit rng, is_round), busy_addition(edit rng, is_round)],
+  }
+}
+
+fn busy_addition(edit rng: random.Rng, is_round: Bool) -> DrawnAddition? {
+  if rng.below(2) == 0 { return none }
+  DrawnAddition {
+    label: any_name(edit rng),
+    grams: if is_round { 500 * rng.below(3) } else { rng.below(20_000) },
+    basis: Basis.all[rng.below(2)],
+    cents: if is_round { rng.below(150) } else { rng.below(20_000) },
+    place: rng.below(4),
   }
 }
 
@@ -394,4 +559,6 @@ fn any_name(edit rng: random.Rng) -> TypedName {
   TypedName { name: Name.all[rng.below(5)], spelling: Spelling.all[rng.below(3)] }
 }
 
-test "sheets with many products agree with the model" (seed: u64) { check_sheet(busy_sheet(seed)) }
+test "sheets with many products agree with the model" (seed: u64) {
+  check_with_and_without_additions(busy_sheet(seed))
+}
