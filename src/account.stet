@@ -1,5 +1,5 @@
 // Works through a sheet from top to bottom, and says where it is wrong if it can't be costed.
-import ./amounts { Money, SignedWeight, Weight }
+import ./amounts { Money, SignedMoney, SignedWeight, Weight }
 import ./costing { Costing }
 import ./cutting { Balance, Step, Stock }
 import ./ledger { Ledger }
@@ -34,6 +34,8 @@ spec fn is_left(written: Sheet, done: Int, name: Text) -> Bool {
 
 // What all the pieces of this name weigh once the first `done` steps have been taken.
 spec fn weight_left(written: Sheet, done: Int, name: Text) -> SignedWeight {
+  claim result >= 0
+
   step = written.steps.get(done - 1)?.step
     else return if name == cutting.carcass { written.purchase.weight } else { 0 }
   kept = if step.sources.has(name) { 0 } else { weight_left(written, done - 1, name) }
@@ -80,18 +82,66 @@ spec fn is_stock_after(written: Sheet, done: Int, stock: Stock) -> Bool {
     and (every name: Text { stock.weight_of(name) == weight_left(written, done, name) })
 }
 
-// Whether all that's left is listed, some of it has a sales value, and no sales value overflows.
+// Whether all that's left is listed, some of it has a sales value, and no sales value overflows,
+// nor the total cost.
 spec fn can_be_costed(written: Sheet) -> Bool {
   done = written.steps.size
   (every name: Text {
     if is_left(written, done, name) { written.prices.has(name) }
   })
+    and (written.purchase.cost + added_cost(written)).units <= Int.max_value()
     and (any name, listing in written.prices {
       listing.value_of(weight_left(written, done, name)) > 0
     })
     and (every name, listing in written.prices {
       listing.value_of(weight_left(written, done, name)) <= Int.max_value()
     })
+}
+
+spec fn added_cost(written: Sheet) -> SignedMoney {
+  written.steps.sum(each_step => each_step.step.added_cost())
+}
+
+// Whether a piece is marked `discard`, and no step after the first `done` uses it.
+spec fn is_waste(written: Sheet, done: Int, name: Text) -> Bool {
+  written.prices.get(name)?.fate == :discarded
+    and every later, next in written.steps { later < done or not next.step.sources.has(name) }
+}
+
+// Whether a step makes some weight of this piece, which isn't waste.
+spec fn takes_cost(written: Sheet, at: Int, name: Text) -> Bool {
+  step = written.steps.get(at)?.step else return false
+  cutting.weight_named(step.pieces, name) > 0 and not is_waste(written, at + 1, name)
+}
+
+// The cost of the additions of the steps that a piece's meat went through, among the first `done`.
+// A step is counted once for each route from it to the piece.
+spec fn added_upstream(written: Sheet, done: Int, name: Text) -> SignedMoney {
+  claim result >= 0
+  decreases max(done, 0)
+
+  step = written.steps.get(done - 1)?.step else return 0
+  kept = if step.sources.has(name) { 0 } else { added_upstream(written, done - 1, name) }
+  if not takes_cost(written, done - 1, name) { return kept }
+  kept + step.added_cost() + step.sources.sum(source => added_upstream(written, done - 1, source))
+}
+
+// Whether each step makes some weight that isn't waste.
+spec fn has_no_spoiled_step(written: Sheet) -> Bool {
+  every at, next in written.steps {
+    any piece in next.step.pieces {
+      piece.weight > 0 and not is_waste(written, at + 1, piece.name)
+    }
+  }
+}
+
+// Whether added cost is only on meat that's there and isn't waste, and came from its own steps.
+spec fn is_ledger_after(written: Sheet, done: Int, costs: Ledger) -> Bool {
+  (every name: Text {
+    if costs.own_cost(name) > 0 {
+      weight_left(written, done, name) > 0 and not is_waste(written, done, name)
+    }
+  }) and every name: Text { costs.own_cost(name) <= added_upstream(written, done, name) }
 }
 
 spec fn times_listed(costed: Costing, name: Text) -> Int {
@@ -139,6 +189,37 @@ pub fn settle(written: Sheet) -> Account {
       result.costing.products,
       written.purchase.cost + result.added_cost_shared,
     )
+  }
+
+  claim if succeeds { result.added_cost == added_cost(written) }
+  claim if succeeds {
+    (written.purchase.cost + result.added_cost).units <= Int.max_value()
+  }
+
+  // Added cost is some product's own, unless a step had nothing left to take it.
+  claim if succeeds {
+    result.costing.products.sum(product => product.own_cost) + result.added_cost_shared
+      == result.added_cost
+  }
+
+  claim if succeeds and has_no_spoiled_step(written) { result.added_cost_shared == 0 }
+
+  // No product pays for what was added to other meat, and one with no weight pays for nothing.
+  claim if succeeds {
+    every product in result.costing.products {
+      product.own_cost <= added_upstream(written, step_count, product.name)
+        and product.own_cost <= product.cost
+        and (if product.weight == 0 { product.cost == 0 })
+        and (if product.price == 0 { product.cost == product.own_cost })
+    }
+  }
+
+  // Without additions, the purchase cost is all there is, and goes by plain sales value.
+  claim if succeeds and not written.has_additions() {
+    result.added_weight == 0
+      and result.added_cost == 0
+      and result.added_cost_shared == 0
+      and every product in result.costing.products { product.own_cost == 0 }
   }
 
   claim if succeeds {
@@ -205,6 +286,7 @@ pub fn settle(written: Sheet) -> Account {
     invariant balances.size == at
     invariant is_stock_after(written, at, stock)
     invariant every earlier in 0..at { is_possible(written, earlier) }
+    invariant every earlier in 0..at { is_sound(written.steps[earlier].step) }
     invariant every earlier, balance in balances { is_balance_of(written, earlier, balance) }
     invariant stock.drip == written.steps[..at].sum(each_step => each_step.step.drip)
     invariant stock.unexplained == balances.sum(balance => balance.unexplained)
@@ -239,18 +321,26 @@ pub fn settle(written: Sheet) -> Account {
 
 // Passes the additions' cost down through the steps, whose weights are known to be right.
 fn follow_costs(written: Sheet) -> Ledger {
+  proved require every at in 0..written.steps.size { is_sound(written.steps[at].step) }
+  claim never panics
+  claim succeeds == ((written.purchase.cost + added_cost(written)).units <= Int.max_value())
+  claim if succeeds { result.spent == written.purchase.cost + added_cost(written) }
+  claim if succeeds { result.shared_cost >= written.purchase.cost }
+  claim if succeeds and has_no_spoiled_step(written) { result.shared_cost == written.purchase.cost }
+  claim if succeeds { is_ledger_after(written, written.steps.size, result) }
+
   var costs = Ledger(written.purchase.cost)
   if not written.has_additions() { return costs }
 
   last_uses = find_last_uses(written.steps)
   for at, next in written.steps {
-    // A piece that's marked `discard` isn't waste yet if a later step uses it.
-    takers = next.step.pieces.filter(piece => {
-      written.prices.get(piece.name)?.fate != :discarded
-        or (last_uses.get(piece.name) is some(user) and user > at)
-    })
+    invariant costs.spent
+      == written.purchase.cost + written.steps[..at].sum(each_step => each_step.step.added_cost())
+    invariant costs.shared_cost >= written.purchase.cost
+    invariant if has_no_spoiled_step(written) { costs.shared_cost == written.purchase.cost }
+    invariant is_ledger_after(written, at, costs)
 
-    costs.apply(next.step, takers) catch _ {
+    follow_step(edit costs, written, at, last_uses) catch _ {
       fail Problem {
         line: next.line,
         message: "the cost of what was bought and added is too large to add up",
@@ -261,8 +351,63 @@ fn follow_costs(written: Sheet) -> Ledger {
   costs
 }
 
+// Whether a step names each source once, and its pieces can be added up.
+spec fn is_sound(step: Step) -> Bool {
+  step.pieces.sum(piece => piece.weight).units <= Int.max_value()
+    and every at, name in step.sources { not step.sources[..at].has(name) }
+}
+
+fn follow_step(edit costs: Ledger, written: Sheet, at: Size, last_uses: Map<Text, Int>) {
+  proved require at < written.steps.size and is_sound(written.steps[at].step)
+  proved require are_last_uses(last_uses, written.steps)
+  proved require is_ledger_after(written, at, costs)
+  claim never panics
+  claim succeeds
+    == ((old costs.spent + written.steps[at].step.added_cost()).units <= Int.max_value())
+  claim if succeeds {
+    costs.spent == old costs.spent + written.steps[at].step.added_cost()
+  }
+
+  claim if succeeds { costs.shared_cost >= old costs.shared_cost }
+  claim if succeeds and has_no_spoiled_step(written) { costs.shared_cost == old costs.shared_cost }
+  claim if succeeds { is_ledger_after(written, at + 1, costs) }
+
+  step = written.steps[at].step
+  takers = find_takers(written, at, last_uses)
+  prove step.sources.sum(name => costs.own_cost(name))
+    <= step.sources.sum(name => added_upstream(written, at, name))
+  costs.apply(step, takers)
+}
+
+// Returns the pieces of a step that aren't waste.
+fn find_takers(written: Sheet, at: Size, last_uses: Map<Text, Int>) -> List<cutting.Piece> {
+  proved require at < written.steps.size and are_last_uses(last_uses, written.steps)
+  spec pieces = written.steps[at].step.pieces
+  claim never panics
+  claim result == pieces.filter(piece => not is_waste(written, at + 1, piece.name))
+  claim result.sum(piece => piece.weight) <= pieces.sum(piece => piece.weight)
+  claim every name: Text {
+    cutting.weight_named(result, name)
+      == if is_waste(written, at + 1, name) { 0 } else { cutting.weight_named(pieces, name) }
+  }
+
+  written.steps[at].step.pieces.filter(piece => {
+    written.prices.get(piece.name)?.fate != :discarded
+      or (last_uses.get(piece.name) is some(user) and user > at)
+  })
+}
+
+spec fn are_last_uses(last_uses: Map<Text, Int>, steps: [WrittenStep]) -> Bool {
+  (every name, at in last_uses { steps.get(at) is some(user) and user.step.sources.has(name) })
+    and every at, next in steps {
+      every name in next.step.sources { last_uses.get(name) is some(last) and last >= at }
+    }
+}
+
 // Returns the position of the last step that uses each source.
 fn find_last_uses(steps: [WrittenStep]) -> Map<Text, Int> {
+  claim are_last_uses(result, steps)
+
   var last_uses = Map<Text, Int>()
   for at, next in steps {
     for name in next.step.sources { last_uses[name] = at }

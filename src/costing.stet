@@ -53,15 +53,43 @@ pub spec fn is_proportional(products: [Product], cost: amounts.SignedMoney) -> B
   }
 }
 
+// Whether every piece that has a cost of its own is on hand, and isn't waste.
+pub spec fn is_carried_by_products(
+  costs: Ledger,
+  on_hand: Map<Text, Weight>,
+  prices: Map<Text, Listing>,
+) -> Bool {
+  every name: Text {
+    if costs.own_cost(name) > 0 { on_hand.has(name) and prices.get(name)?.fate != :discarded }
+  }
+}
+
 // Sorts what's on hand into products and waste. The products have only their own cost so far.
 fn classify(on_hand: Map<Text, Weight>, prices: Map<Text, Listing>, costs: Ledger) -> Costing {
   claim succeeds == every name, _ in on_hand { prices.has(name) }
   claim if succeeds { result.weight() == on_hand.values().sum() }
   claim if succeeds { result.follows(on_hand, prices) }
   claim if succeeds { result.lists_each_once(on_hand) }
+  claim if succeeds {
+    every product in result.products { product.own_cost == costs.own_cost(product.name) }
+  }
 
+  claim if succeeds and is_carried_by_products(costs, on_hand, prices) {
+    result.products.sum(product => product.own_cost) == costs.own_costs.values().sum()
+  }
+
+  spec var unplaced = SpecMap.of(costs.own_costs)
   var products = List<Product>(), waste = List<Piece>()
   for name, weight in on_hand {
+    invariant products.sum(product => product.own_cost)
+        + unplaced.entry_list().sum(entry => entry.value)
+      == costs.own_costs.values().sum()
+    invariant every other: Text {
+      is_placed =
+        on_hand.has(other) and not _rest.has(other) and prices.get(other)?.fate != :discarded
+      unplaced.get(other) == if is_placed { none } else { costs.own_costs.get(other) }
+    }
+
     invariant every other: Text {
       products.count(product => product.name == other) + waste.count(piece => piece.name == other)
         == if on_hand.has(other) and not _rest.has(other) { 1 } else { 0 }
@@ -72,6 +100,7 @@ fn classify(on_hand: Map<Text, Weight>, prices: Map<Text, Listing>, costs: Ledge
       :sold(price) => {
         own_cost = costs.own_cost(name)
         products.push(Product { name, weight, price, own_cost, cost: own_cost })
+        spec unplaced = unplaced.without(name)
       }
       :discarded => waste.push(Piece { name, weight })
     }
@@ -110,6 +139,7 @@ spec fn Costing.follows(self, on_hand: Map<Text, Weight>, prices: Map<Text, List
 // Returns the products with their shares of `cost` added. Each share is rounded down, and the spare
 // cents go to those that lost most by that, or to the earlier of two that lost the same.
 fn share_cost(products: [Product], cost: Money) -> List<Product> {
+  proved require (products.sum(product => product.own_cost) + cost).units <= Int.max_value()
   claim succeeds
     == (products.sum(product => sales_value(product)) > 0
       and every product in products { sales_value(product) <= Int.max_value() })
@@ -119,23 +149,48 @@ fn share_cost(products: [Product], cost: Money) -> List<Product> {
 
   claim if succeeds { is_proportional(result, cost) }
   claim if succeeds {
+    every product in result {
+      0 <= product.cost - product.own_cost <= cost
+        and if sales_value(product) == 0 { product.cost == product.own_cost }
+    }
+  }
+
+  claim if succeeds {
     result.size == products.size
       and every at, product in result { product == Product { ..products[at], cost: product.cost } }
   }
 
   var values = List<Int>(), net_values = List<Int>()
-  for product in products {
+  for at, product in products {
+    invariant values == products[..at].map(earlier => sales_value(earlier))
+    invariant net_values == products[..at].map(earlier => net_value(earlier))
+
     value = product.weight.units.checked_mul(product.price.units) else fail Refusal.too_large
     values.push(value)
     net_values.push(less_own_cost(value, product.own_cost))
   }
 
+  prove values.sum() == products.sum(product => sales_value(product))
+  prove net_values.sum() == products.sum(product => net_value(product))
+  prove net_values.sum() <= values.sum()
+  prove net_values.any(value => value > 0) == (net_values.sum() > 0)
   basis = if net_values.any(value => value > 0) { net_values } else { values }
   shares = amounts.SignedMoney(cost).split_by_weights(basis) else fail Refusal.no_sales_value
-  List.filled_by(products.size, at => Product {
+  costed = List.filled_by(products.size, at => Product {
     ..products[at],
     cost: products[at].own_cost + shares[at],
   })
+
+  prove every at, share in shares { amounts.is_fair_share(share, cost, basis[at], basis.sum()) }
+  prove every at, product in costed {
+    product.cost - product.own_cost == shares[at]
+      and net_value(product) == net_values[at]
+      and sales_value(product) == values[at]
+  }
+
+  prove costed.sum(product => net_value(product)) == net_values.sum()
+  prove costed.sum(product => sales_value(product)) == values.sum()
+  costed
 }
 
 // A sales value is in thousandths of a cent, and an own cost in those units may not fit in an Int.
@@ -144,6 +199,8 @@ fn less_own_cost(value: Int, own_cost: Money) -> Int {
 }
 
 pub fn allocate(stock: Stock, prices: Map<Text, Listing>, costs: Ledger) -> Costing {
+  proved require is_carried_by_products(costs, stock.on_hand, prices)
+
   // It takes a listing for every piece, something that sells, and no sales value that overflows.
   claim succeeds
     == ((every name, _ in stock.on_hand { prices.has(name) })
@@ -160,6 +217,13 @@ pub fn allocate(stock: Stock, prices: Map<Text, Listing>, costs: Ledger) -> Cost
   claim if succeeds { result.lists_each_once(stock.on_hand) }
   claim if succeeds { result.products.sum(product => product.cost) == costs.spent }
   claim if succeeds { is_proportional(result.products, costs.shared_cost) }
+  claim if succeeds {
+    every product in result.products { product.own_cost == costs.own_cost(product.name) }
+  }
+
+  claim if succeeds {
+    result.products.sum(product => product.own_cost) + costs.shared_cost == costs.spent
+  }
 
   // No product costs more than was spent, and one that brings in nothing has only its own cost.
   claim if succeeds {

@@ -19,6 +19,10 @@ pub spec fn Step.added_weight(self) -> amounts.SignedWeight {
   @additions.sum(addition => addition.weight)
 }
 
+pub spec fn Step.added_cost(self) -> amounts.SignedMoney {
+  @additions.sum(addition => addition.cost)
+}
+
 pub spec fn Step.makes(self, name: Text) -> Bool { @pieces.any(piece => piece.name == name) }
 
 // Where one step's weight went.

@@ -25,23 +25,108 @@ pub fn Ledger.own_cost(self, name: Str) -> Money { @own_costs.get(name) else 0 }
 // Passes the cost of a step's additions, and what its sources carry, to `takers`: those of its
 // pieces that aren't waste. If they weigh nothing, that cost is shared by all.
 pub fn Ledger.apply(edit self, step: Step, takers: [Piece]) {
+  spec whole = takers.sum(piece => piece.weight)
+  proved require whole.units <= Int.max_value()
+  proved require every at, name in step.sources { not step.sources[..at].has(name) }
+  claim never panics
+  claim succeeds == ((old @spent + step.added_cost()).units <= Int.max_value())
+  claim if succeeds { @spent == old @spent + step.added_cost() }
+
+  spec passed = step.added_cost() + step.sources.sum(name => (old self).own_cost(name))
+  claim if succeeds {
+    @shared_cost == old @shared_cost + if whole == 0 { passed } else { 0 }
+  }
+
+  claim if succeeds {
+    every name: Text {
+      kept = if step.sources.has(name) { 0 } else { (old self).own_cost(name) }
+      is_share_of(@own_cost(name) - kept, passed, takers, name)
+    }
+  }
+
   var spent: SignedMoney = @spent
   for addition in step.additions {
     spent = spent.checked_add(addition.cost) else fail TooCostly {}
   }
 
-  var passing: Money = spent - @spent
-  for name in step.sources { passing += @own_costs.swap_remove(name) else 0 }
+  passing: Money = spent - @spent + collect(edit @own_costs, step.sources)
   @spent = spent
-  if passing == 0 { return }
+  if passing > 0 and not hand_out(edit @own_costs, passing, takers) { @shared_cost += passing }
+}
+
+// Whether `share` is less than a cent from this name's part of `cost` by weight. It's never more
+// than the cost, and is nothing for a name with no weight.
+pub spec fn is_share_of(
+  share: SignedMoney,
+  cost: SignedMoney,
+  takers: [Piece],
+  name: Text,
+) -> Bool {
+  part = cutting.weight_named(takers, name)
+  if part == 0 { return share == 0 }
+  0 <= share <= cost
+    and amounts.is_fair_share(share, cost, part.units, takers.sum(piece => piece.weight).units)
+}
+
+// Removes these pieces' costs, and returns their sum.
+fn collect(edit own_costs: Map<Text, Money>, names: [Text]) -> Money {
+  proved require own_costs.values().sum().units <= Int.max_value()
+  proved require every at, name in names { not names[..at].has(name) }
+  claim never panics
+  claim result == names.sum(name => (old own_costs).get(name) else 0)
+  claim own_costs.values().sum() + result == (old own_costs).values().sum()
+  claim every name: Text {
+    own_costs.get(name) == if names.has(name) { none } else { (old own_costs).get(name) }
+  }
+
+  var total: Money = 0
+  for name in names { total += own_costs.swap_remove(name) else 0 }
+  total
+}
+
+// Splits a cost among the takers by weight. Returns false, and changes nothing, if they weigh
+// nothing.
+fn hand_out(edit own_costs: Map<Text, Money>, cost: Money, takers: [Piece]) -> Bool {
+  proved require takers.sum(piece => piece.weight).units <= Int.max_value()
+  proved require (own_costs.values().sum() + cost).units <= Int.max_value()
+  claim never panics
+  claim result == (takers.sum(piece => piece.weight) > 0)
+  claim own_costs.values().sum() == (old own_costs).values().sum() + if result { cost } else { 0 }
+  claim every name: Text {
+    is_share_of(
+      (own_costs.get(name) else 0) - ((old own_costs).get(name) else 0),
+      cost,
+      takers,
+      name,
+    )
+  }
 
   // A name that's listed twice is one piece, at its first place.
   var pooled = Map<Text, Weight>()
   cutting.add_all(edit pooled, takers)
-  shares = SignedMoney(passing).split_by_weights(pooled.values().map(weight => weight.units)) else {
-    @shared_cost += passing
-    return
+  shares = SignedMoney(cost).split_by_weights(pooled.values().map(weight => weight.units))
+    else return false
+  names = pooled.keys()
+  prove pooled.values().map(weight => weight.units).sum() == takers.sum(piece => piece.weight).units
+  prove every at, name in names {
+    0 <= shares[at] <= cost and is_share_of(shares[at], cost, takers, name)
   }
 
-  for at, name in pooled.keys() { @own_costs.get_or_insert(name, 0) += shares[at] }
+  for at, name in names {
+    invariant own_costs.values().sum() == (old own_costs).values().sum() + shares[..at].sum()
+    invariant every earlier in 0..at {
+      (own_costs.get(names[earlier]) else 0)
+        == ((old own_costs).get(names[earlier]) else 0) + shares[earlier]
+    }
+
+    invariant every other: Text {
+      names[..at].has(other) or own_costs.get(other) == (old own_costs).get(other)
+    }
+
+    prove shares[..at].sum() + shares[at] <= cost
+    prove (own_costs.get(name) else 0) <= own_costs.values().sum()
+    own_costs.get_or_insert(name, 0) += shares[at]
+  }
+
+  true
 }

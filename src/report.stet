@@ -73,6 +73,7 @@ fn product_table(products: [Product], unit: Str, has_additions: Bool) -> Text {
 
   total_weight = products.sum(product => product.weight)
   total_cost = products.sum(product => product.cost)
+  prove products.sum(product => product.own_cost) <= total_cost
   total_own = products.sum(product => product.own_cost)
   var totals: List<Text> = ["Total", "{total_weight}", "", "{total_value}"]
   if has_additions { totals.append(["{total_cost - total_own}", "{total_own}"]) }
