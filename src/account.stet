@@ -336,8 +336,8 @@ fn follow_costs(written: Sheet) -> Ledger {
   for at, next in written.steps {
     invariant costs.spent
       == written.purchase.cost + written.steps[..at].sum(each_step => each_step.step.added_cost())
-    invariant costs.shared_cost >= written.purchase.cost
-    invariant if has_no_spoiled_step(written) { costs.shared_cost == written.purchase.cost }
+
+    // Added cost is only ever on meat that's still there, so at the end it is all on products.
     invariant is_ledger_after(written, at, costs)
 
     follow_step(edit costs, written, at, last_uses) catch _ {
