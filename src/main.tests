@@ -100,9 +100,9 @@ test "an invisible mark changes nothing, wherever it is" {
   }
 }
 
-// Changes one byte of the example, or cuts it off there.
+// Changes one byte of an example, or cuts it off there.
 test "a damaged sheet is costed or refused, and never crashes" (position: u16, new_byte: u8?) {
-  var input = copy lamb_sheet.bytes
+  var input = copy each(lamb_sheet, pig_sheet).bytes
   index = Int(position) % input.size
   if new_byte is some(byte) { input[index] = byte } else { input.truncate(index) }
   output = cost_carcass(input) catch problem {
