@@ -1,7 +1,8 @@
 # Carcass Yield Coster
 
 Spreads a carcass's purchase cost across its retail cuts by sales value (weight times selling
-price), and accounts for all of its weight exactly once.
+price), and accounts for all of its weight exactly once. What is added along the way, such as rusk
+or cure, is charged to the meat that it went into.
 
     stet build
     tmp/main examples/lamb.txt
@@ -100,27 +101,119 @@ Each cost is rounded down to the cent. The spare cents go to the products that l
 and in a tie to the first in the price list. Sales values, costs per kg or lb and yields are rounded
 half up, only for display, so the yields may not add up to exactly 100.0%.
 
+## Sausages, bacon and other additions
+Any step may have additions, anywhere among its lines. This batch of sausages is from
+examples/pig.txt:
+
+```
+grind trim:
+  + rusk = 1.1 at 2.35
+  + water = 1.3 for 0
+  + seasoning = 0.25 for 3.10
+  + casings = 0.15 for 9.80
+  sausages = 9.7
+  drip = 0.2
+```
+
+- Write a weight, and then `for` its whole cost or `at` its price per kg or lb, which gives a cost
+  rounded half up to the cent. Either number may be 0, as for labour or water.
+- The name is only a label. It may repeat, needs no price, can't be a source and never pools with a
+  piece.
+- The step's pieces and drip are checked against its sources plus its additions.
+
+**Set aside any meat that you hold back from a batch in an earlier step,** or it takes some of the
+batch's cost. Here the 2 kg of mince pays for none of the rusk, as it would if it were listed beside
+the sausages:
+
+```
+cut trim:
+  sausage meat = 5.2
+  mince = 2
+
+grind sausage meat:
+  + rusk = 0.8 at 2.35
+  sausages = 6
+```
+
+A product's cost then has two parts:
+- **Own.** Added cost follows the meat. A step splits its additions' cost, and any added cost that
+  its sources carry, among its pieces by weight. Spare cents go to the pieces that lost most by
+  rounding down, and in a tie to the first in the step. Drip and unexplained weight take none. Nor
+  does waste, which is a piece that's marked `discard` and that no later step uses.
+- **Shared.** This is the purchase cost, plus the added cost of any step with no weight left to take
+  it, such as a spoiled batch. Products share it by sales value less own cost, or 0 where that's
+  negative. If that gives 0 for every product, they share it by plain sales value.
+
+This is the report on examples/pig.txt. If there had been a spoiled batch with added cost, a line
+`Added cost shared by all:` would follow the additions.
+
+```
+Bought 42.500 kg for 178.50
+Added 3.000 kg for 28.78
+
+Product       kg  Price/kg  Sales value  Shared    Own    Cost  Cost/kg
+bacon      4.600     16.00        73.60   28.00  12.23   40.23     8.75
+chops      7.400     12.50        92.50   42.19   0.00   42.19     5.70
+leg       10.200      9.50        96.90   44.20   0.00   44.20     4.33
+shoulder   6.300      8.00        50.40   22.99   0.00   22.99     3.65
+sausages   9.700     11.00       106.70   41.12  16.55   57.67     5.95
+Total     38.200                 420.10  178.50  28.78  207.28
+
+Weight           kg   Yield
+Products     38.200   84.0%
+Waste: bone   5.200   11.4%
+Waste: rind   0.500    1.1%
+Drip          1.300    2.9%
+Unexplained   0.300    0.7%
+Total        45.500  100.0%
+
+Line  Source  Added  Pieces   Drip  Unexplained  Step
+   6  42.500  0.000  41.900  0.400        0.200  cut carcass
+  14   6.000  0.200   5.500  0.700        0.000  cut belly
+  21   7.200  2.800   9.700  0.200        0.100  grind trim
+
+Line     kg   Cost  Addition
+  15  0.200   1.29  cure
+  16  0.000  12.00  smoking
+  22  1.100   2.59  rusk
+  23  1.300   0.00  water
+  24  0.250   3.10  seasoning
+  25  0.150   9.80  casings
+```
+
 ## What is proved, and what is tested
 Proved for every sheet, from its steps and prices as they were read to the figures to be printed
 (`settle` in src/account.stet):
 - The products and the waste are exactly the pieces that the steps leave, each listed once, at its
   weight, and at the sheet's price or as discarded. A section that was divided or ground is not
   sold, discarded or used again, unless that step or a later one makes a new piece of that name.
-- Products, waste, drip and unexplained weight add up to the purchase weight.
-- Each step's balance gives that step's own sources, pieces and drip, and the rest as unexplained.
-  The total drip and unexplained weight are the sums of these.
-- The products' costs add up to the purchase cost, to the cent. Waste has no cost.
-- Each product's cost is less than a cent from its exact share by sales value. One with no weight or
-  a price of 0 costs nothing.
+- Products, waste, drip and unexplained weight add up to the weight that was bought and added.
+- Each step's balance gives that step's own sources, additions, pieces and drip, and the rest as
+  unexplained. The total added weight, drip and unexplained weight are the sums of these.
+- The products' costs add up to the purchase plus all additions, to the cent. Waste has no cost.
+- Every cent of added cost is some product's own, or is shared by all. None is shared by all if
+  every step makes some weight that isn't waste.
+- A product has an own cost only if its meat went through a step with an addition that cost
+  something. It is never more than those steps' additions, counting a step once for each route from
+  it to the product.
+- Each product's shared cost is less than a cent from its exact share by sales value less own cost,
+  or by plain sales value if that leaves nothing of any product's. One with no weight costs nothing,
+  and one with a price of 0 has only its own cost.
+- Without additions, no product has an own cost, and just the purchase cost is shared.
 - A sheet is costed unless one of these holds, and is refused if one does:
-  - A step's source isn't on hand or is named twice, or its pieces and drip outweigh its sources.
+  - A step's source isn't on hand or is named twice, or its pieces and drip outweigh its sources
+    plus its additions, or the weight bought and added so far is too large for 64-bit arithmetic.
     The line given is that of the first such step.
   - A finished piece has neither a price nor `discard`.
   - Nothing has any sales value.
   - One product's sales value is above about 92 trillion, which 64-bit arithmetic can't hold.
+  - The purchase and the additions together cost more than about 92,000 trillion.
 
 Proved of the rest:
 - A weight or a sum of money is read exactly or refused, and is never rounded.
+- The cost of a weight at a price is rounded half up to the cent, and refused only if it's too large.
+- Given the pieces of a step that aren't waste, each takes its exact share by weight of the step's
+  added cost and its sources', to within a cent. No other piece gains any.
 - No file makes reading, costing or laying out the sheet crash, unless memory runs out.
 - A sheet that is refused prints no report, and exits with 1. Once a sheet has been read, an exit
   code of 0 means that its whole report was printed.
@@ -129,19 +222,23 @@ Proved of the rest:
 
 Where the proofs stop, so that this is only tested:
 - Opening the right file and reading its lines: where a line or a comment ends, which number belongs
-  to which piece, which spellings are one name, and which lines are accepted. So it is only tested
-  that no line is lost, and that a valid *file* gets a report.
+  to which piece or addition, what `for` and `at` mean, which spellings are one name, and which
+  lines are accepted. So it is only tested that no line is lost, and that a valid *file* gets a
+  report.
+- The exact own cost that a product ends up with after several steps. The proofs cover each split,
+  the total and the limit above.
 - Who gets the spare cents, and the order of the products and the waste.
 - The report's text: that each figure is in its place, the table's totals, the rounded sales values,
-  costs per kg or lb and yields, and "Prices not used".
+  costs per kg or lb and yields, the table of additions, and "Prices not used". So it is only tested
+  that a sheet without additions is laid out as it always was.
 - The wording of messages, the lines given for other mistakes, the escaping of control characters,
   and that a failure to read always exits with 2, and a failure to write with 3.
 
 The tests compare the whole report, or the message and its line, with a separate model on generated
-sheets. Those have up to five names in several spellings, pieces without a price, wrong steps, and
-sections in different orders. Other tests mix every kind of line break, and put invisible marks at
-every place in a sheet. Badly written lines are tested by examples and by damaging a valid sheet. A
-script costs a sheet of 100,000 cuts.
+sheets, each with and without additions. Those have up to five names in several spellings, pieces
+without a price, wrong steps, and sections in different orders. Other tests mix every kind of line
+break, and put invisible marks at every place in a sheet. Badly written lines are tested by examples
+and by damaging valid sheets. Scripts cost sheets of 100,000 cuts, with and without additions.
 
 Checked at run time: if the total sales value or a cost per kg or lb is too large for 64-bit
 arithmetic, the sheet is refused with a message even though it was costed. So is a step whose drip
