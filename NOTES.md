@@ -15,8 +15,8 @@
 5. The products' costs add up to the purchase plus all additions, to the cent, and waste carries
    none.
 6. Each product's part of the shared cost is in proportion to its weight times its price, less its
-   own cost, to within a cent. Where that's negative it counts as 0, and if it's 0 for every product,
-   own costs aren't taken off.
+   own cost, to within a cent. Where that's negative it counts as 0, and if it's 0 for every
+   product, own costs aren't taken off.
 7. A file with a mistake gets a message and no report. No number of mine is rounded as it's read.
 8. A product's own cost comes only from steps that its meat went through.
 9. A sheet without additions gets exactly the report that it got before there were additions.

@@ -211,7 +211,8 @@ Proved for every sheet, from its steps and prices as they were read to the figur
 
 Proved of the rest:
 - A weight or a sum of money is read exactly or refused, and is never rounded.
-- The cost of a weight at a price is rounded half up to the cent, and refused only if it's too large.
+- The cost of a weight at a price is rounded half up to the cent, and refused only if it's too
+  large.
 - Given the pieces of a step that aren't waste, each takes its exact share by weight of the step's
   added cost and its sources', to within a cent. No other piece gains any.
 - No file makes reading, costing or laying out the sheet crash, unless memory runs out.
