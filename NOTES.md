@@ -1,15 +1,15 @@
 # Notes
 
 ## Open questions about the spec
-- **May an addition's name contain a `+`?** The ticket calls it only a label, but no name may have
-  one today. We keep that rule, so `+ salt + pepper = 0.1 for 2` is a mistake on its line, and has
-  to be written as `salt and pepper`.
+- **Who pays the added cost on a rest that is discarded?** Say that 20 kg of fat carries 5.00, a
+  step takes 8 kg, and the other 12 are discarded. The part takes only its 2.00, and waste may carry
+  none, so we put the other 3.00 under "Added cost shared by all", as for a spoiled batch.
 
 ## Rules that must always hold
 1. Every bit of weight that I bought or added shows up exactly once: as a product, as waste, as drip
    or as unexplained.
 2. Once I have divided a section or ground trim, only what came from it counts. I can't sell it or
-   use it again.
+   use it again. If I took a part, that goes for just the part.
 3. Pieces that together outweigh their sources plus additions are rejected.
 4. Weight that is missing beyond the drip I recorded shows as unexplained.
 5. The products' costs add up to the purchase plus all additions, to the cent, and waste carries
@@ -20,6 +20,9 @@
 7. A file with a mistake gets a message and no report. No number of mine is rounded as it's read.
 8. A product's own cost comes only from steps that its meat went through.
 9. A sheet without additions gets exactly the report that it got before there were additions.
+10. I can never take more of a piece than is on hand, and what's left is exactly what was there less
+    what I took.
+11. A sheet that takes no part gets exactly the report that it got before there were parts.
 
 ## Other rules
 - A step is rejected if its pieces fit its sources plus additions, but not once the recorded drip is
@@ -35,11 +38,24 @@
   and `at` need a space on each side. The cost at a price is rounded half up to the cent.
 - An addition's name is only a label, even if it is `drip` or a piece's name. It is shown as typed,
   with one space between words, and doesn't count as a piece's first spelling.
+- An addition's name can't contain `+`, so `+ salt + pepper = 0.1 for 2` is a mistake on its line.
+- A source that begins with a number and the word `of` is a part: `WEIGHT of NAME`. A number here is
+  digits with at most one point, and `of` needs a space before it and before the name. So `8of fat`
+  and `1/2 of loin` are names, while `8 of` and `1.0005 of fat` are mistakes.
+- A piece may be called `2 of hearts`, but a step can only use it by weight: `3 of 2 of hearts`.
+- A part of 0, or of more than is on hand, is a mistake on the step's line. A step names each piece
+  only once, whole or in part, and takes its parts before its own pieces are on hand.
+- The rest of a piece stays on hand, and pools with any more of it. If a part is all that there is,
+  the piece is used up. A rest that lacks a price is reported on the last step that listed it.
+- A part takes its share by weight of the piece's added cost, rounded half up to the cent, and the
+  rest keeps what remains.
 - A step splits its additions' cost, and the added cost that its sources carry, among its pieces by
   weight. Spare cents go to those that lost most, and in a tie to the first listed in the step. A
   name listed twice is one piece, at its first place. Drip, unexplained weight and waste take none.
-- A piece marked `discard` is waste only if no later step uses it.
-- The shared cost is the purchase cost, plus the added cost of any step with no weight to take it.
+- A piece marked `discard` is waste only if no later step uses it, whole or in part. What the last
+  such step leaves of it is waste.
+- The shared cost is the purchase cost, plus the added cost of any step with no weight to take it,
+  and of any rest that is waste.
 - Any addition, even `0 for 0`, gives the report its lines and columns for additions.
 - A sheet is refused if the weight or the cost of the purchase plus its additions is too large to
   hold.
