@@ -29,7 +29,7 @@ pub spec fn Account.weight(self) -> SignedWeight {
 // Whether there is a piece of this name once the first `done` steps have been taken.
 spec fn is_left(written: Sheet, done: Int, name: Text) -> Bool {
   step = written.steps.get(done - 1)?.step else return name == cutting.carcass
-  step.makes(name) or (is_left(written, done - 1, name) and not step.sources.has(name))
+  step.makes(name) or (is_left(written, done - 1, name) and not step.draws_on(name))
 }
 
 // What all the pieces of this name weigh once the first `done` steps have been taken.
@@ -38,13 +38,13 @@ spec fn weight_left(written: Sheet, done: Int, name: Text) -> SignedWeight {
 
   step = written.steps.get(done - 1)?.step
     else return if name == cutting.carcass { written.purchase.weight } else { 0 }
-  kept = if step.sources.has(name) { 0 } else { weight_left(written, done - 1, name) }
+  kept = if step.draws_on(name) { 0 } else { weight_left(written, done - 1, name) }
   kept + cutting.weight_named(step.pieces, name)
 }
 
 // What a step's sources weigh when its turn comes.
 spec fn source_weight(written: Sheet, at: Int, step: Step) -> SignedWeight {
-  step.sources.sum(name => weight_left(written, at, name))
+  step.sources.sum(source => weight_left(written, at, source.name))
 }
 
 // The weight that was bought, and added by the first `done` steps.
@@ -57,9 +57,8 @@ spec fn weight_in(written: Sheet, done: Int) -> SignedWeight {
 // additions, and the weight so far doesn't overflow.
 spec fn is_possible(written: Sheet, at: Int) -> Bool {
   step = written.steps.get(at)?.step else return false
-  (every place, name in step.sources {
-    is_left(written, at, name) and not step.sources[..place].has(name)
-  })
+  (every source in step.sources { is_left(written, at, source.name) })
+    and cutting.are_distinct(step.sources)
     and step.pieces.sum(piece => piece.weight) + step.drip
       <= source_weight(written, at, step) + step.added_weight()
     and (weight_in(written, at) + step.added_weight()).units <= Int.max_value()
@@ -105,7 +104,7 @@ spec fn added_cost(written: Sheet) -> SignedMoney {
 // Whether a piece is marked `discard`, and no step after the first `done` uses it.
 spec fn is_waste(written: Sheet, done: Int, name: Text) -> Bool {
   written.prices.get(name)?.fate == :discarded
-    and every later, next in written.steps { later < done or not next.step.sources.has(name) }
+    and every later, next in written.steps { later < done or not next.step.draws_on(name) }
 }
 
 // Whether a step makes some weight of this piece, which isn't waste.
@@ -121,9 +120,11 @@ spec fn added_upstream(written: Sheet, done: Int, name: Text) -> SignedMoney {
   decreases max(done, 0)
 
   step = written.steps.get(done - 1)?.step else return 0
-  kept = if step.sources.has(name) { 0 } else { added_upstream(written, done - 1, name) }
+  kept = if step.draws_on(name) { 0 } else { added_upstream(written, done - 1, name) }
   if not takes_cost(written, done - 1, name) { return kept }
-  kept + step.added_cost() + step.sources.sum(source => added_upstream(written, done - 1, source))
+  kept
+    + step.added_cost()
+    + step.sources.sum(source => added_upstream(written, done - 1, source.name))
 }
 
 // Whether each step makes some weight that isn't waste.
@@ -152,7 +153,7 @@ spec fn times_listed(costed: Costing, name: Text) -> Int {
 // Whether a step uses this piece up, and neither it nor a later one makes another of that name.
 spec fn is_used_up_by(written: Sheet, at: Int, name: Text) -> Bool {
   user = written.steps.get(at) else return false
-  user.step.sources.has(name)
+  user.step.draws_on(name)
     and every later in at..written.steps.size { not written.steps[later].step.makes(name) }
 }
 
@@ -273,9 +274,8 @@ pub fn settle(written: Sheet) -> Account {
     every at in 0..step_count {
       every name: Text {
         if is_used_up_by(written, at, name) {
-          times_listed(result.costing, name) == 0 and every later in at + 1..step_count {
-            not written.steps[later].step.sources.has(name)
-          }
+          times_listed(result.costing, name) == 0
+            and every later in at + 1..step_count { not written.steps[later].step.draws_on(name) }
         }
       }
     }
@@ -291,7 +291,7 @@ pub fn settle(written: Sheet) -> Account {
     invariant stock.drip == written.steps[..at].sum(each_step => each_step.step.drip)
     invariant stock.unexplained == balances.sum(balance => balance.unexplained)
 
-    prove next.step.sources.sum(name => stock.weight_of(name))
+    prove next.step.sources.sum(source => stock.weight_of(source.name))
       == source_weight(written, at, next.step)
     balance = stock.apply(next.step) catch refusal {
       prove not is_possible(written, at)
@@ -354,7 +354,7 @@ fn follow_costs(written: Sheet) -> Ledger {
 // Whether a step names each source once, and its pieces can be added up.
 spec fn is_sound(step: Step) -> Bool {
   step.pieces.sum(piece => piece.weight).units <= Int.max_value()
-    and every at, name in step.sources { not step.sources[..at].has(name) }
+    and cutting.are_distinct(step.sources)
 }
 
 fn follow_step(edit costs: Ledger, written: Sheet, at: Size, last_uses: Map<Text, Int>) {
@@ -374,8 +374,8 @@ fn follow_step(edit costs: Ledger, written: Sheet, at: Size, last_uses: Map<Text
 
   step = written.steps[at].step
   takers = find_takers(written, at, last_uses)
-  prove step.sources.sum(name => costs.own_cost(name))
-    <= step.sources.sum(name => added_upstream(written, at, name))
+  prove step.sources.sum(source => costs.own_cost(source.name))
+    <= step.sources.sum(source => added_upstream(written, at, source.name))
   costs.apply(step, takers)
 }
 
@@ -398,9 +398,9 @@ fn find_takers(written: Sheet, at: Size, last_uses: Map<Text, Int>) -> List<cutt
 }
 
 spec fn are_last_uses(last_uses: Map<Text, Int>, steps: [WrittenStep]) -> Bool {
-  (every name, at in last_uses { steps.get(at) is some(user) and user.step.sources.has(name) })
+  (every name, at in last_uses { steps.get(at) is some(user) and user.step.draws_on(name) })
     and every at, next in steps {
-      every name in next.step.sources { last_uses.get(name) is some(last) and last >= at }
+      every source in next.step.sources { last_uses.get(source.name) is some(last) and last >= at }
     }
 }
 
@@ -410,7 +410,7 @@ fn find_last_uses(steps: [WrittenStep]) -> Map<Text, Int> {
 
   var last_uses = Map<Text, Int>()
   for at, next in steps {
-    for name in next.step.sources { last_uses[name] = at }
+    for source in next.step.sources { last_uses[source.name] = at }
   }
 
   last_uses
@@ -424,7 +424,7 @@ fn explain_step(refusal: cutting.Refusal, written: Sheet, at: Size) -> Text {
   has_additions = not step.additions.is_empty()
   match refusal {
     :not_on_hand(name) => {
-      if written.steps[..at].last_where(earlier => earlier.step.sources.has(name)) is some(user) {
+      if written.steps[..at].last_where(earlier => earlier.step.draws_on(name)) is some(user) {
         "\"{name}\" was already used up on line {user.line}"
       } else {
         "there is no piece called \"{name}\" above this line"

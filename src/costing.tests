@@ -10,12 +10,12 @@ fn cost_pieces(
     made.insert(0, Piece { name, weight })  // The order of cutting shouldn't matter.
   }
 
-  _ = stock.apply(cutting.Step { sources: ["carcass"], pieces: made })
+  _ = stock.apply(cutting.Step { sources: [cutting.Source { name: "carcass" }], pieces: made })
   var spending = Ledger(cost)
   for (name, own_cost) in own_costs {
     addition = cutting.Addition { line: 1, label: "labour", weight: 0, cost: own_cost }
     step = cutting.Step {
-      sources: [name],
+      sources: [cutting.Source { name }],
       additions: [addition],
       pieces: made.filter(piece => piece.name == name),
     }

@@ -3,13 +3,24 @@ import ./amounts { Money, Weight }
 
 pub data Piece { name: Text, weight: Weight }
 
+// A piece that a step uses.
+pub data Source { name: Text }
+
+pub spec fn is_named(sources: [Source], name: Text) -> Bool {
+  sources.any(source => source.name == name)
+}
+
+pub spec fn are_distinct(sources: [Source]) -> Bool {
+  every at, source in sources { not is_named(sources[..at], source.name) }
+}
+
 // Something that goes into a step besides its sources, such as rusk or labour. It's never a piece.
 pub data Addition { line: Int, label: Text, weight: Weight, cost: Money }
 
 // One cut or grind. It uses up all of each source and addition, and leaves the pieces in their
 // place.
 pub data Step {
-  sources: List<Text>,
+  sources: List<Source>,
   additions: List<Addition> = [],
   pieces: List<Piece>,
   drip: Weight = 0,
@@ -22,6 +33,8 @@ pub spec fn Step.added_weight(self) -> amounts.SignedWeight {
 pub spec fn Step.added_cost(self) -> amounts.SignedMoney {
   @additions.sum(addition => addition.cost)
 }
+
+pub fn Step.draws_on(self, name: Str) -> Bool { @sources.any(source => source.name == name) }
 
 pub spec fn Step.makes(self, name: Text) -> Bool { @pieces.any(piece => piece.name == name) }
 
@@ -93,25 +106,26 @@ fn balance(sources: Weight, added: Weight, pieces: [Piece], drip: Weight) -> Bal
 }
 
 // Whether each source is on hand, and is named only once.
-spec fn Stock.can_supply(self, sources: [Text]) -> Bool {
-  every at, name in sources { @on_hand.has(name) and not sources[..at].has(name) }
+spec fn Stock.can_supply(self, sources: [Source]) -> Bool {
+  are_distinct(sources) and every source in sources { @on_hand.has(source.name) }
 }
 
 // Returns the weight that a step would use up.
-fn Stock.weigh(self, sources: [Text]) -> Weight {
+fn Stock.weigh(self, sources: [Source]) -> Weight {
   claim never panics
   claim succeeds == @can_supply(sources)
-  claim if succeeds { result == sources.sum(name => @weight_of(name)) }
+  claim if succeeds { result == sources.sum(source => @weight_of(source.name)) }
 
   // The sources and the rest add up to what is on hand, so the total can't overflow.
   spec var rest = SpecMap.of(@on_hand)
   var total: Weight = 0, seen = Set<Text>()
-  for at, name in sources {
+  for at, source in sources {
     invariant total + rest.entry_list().sum(entry => entry.value) == @on_hand.values().sum()
-    invariant every source: Text { seen.has(source) or rest.get(source) == @on_hand.get(source) }
-    invariant every source: Text { seen.has(source) == sources[..at].has(source) }
+    invariant every name: Text { seen.has(name) or rest.get(name) == @on_hand.get(name) }
+    invariant every name: Text { seen.has(name) == is_named(sources[..at], name) }
     invariant @can_supply(sources[..at])
 
+    name = source.name
     weight = @on_hand.get(name) else fail Refusal.not_on_hand(name)
     if not seen.add(name) { fail Refusal.named_twice(name) }
     spec rest = rest.without(name)
@@ -145,7 +159,7 @@ pub fn Stock.apply(edit self, step: Step) -> Balance {
 
   // A step is refused just when it uses what isn't there, would make weight out of nothing, or adds
   // more than can be counted.
-  spec used = step.sources.sum(name => (old self).weight_of(name))
+  spec used = step.sources.sum(source => (old self).weight_of(source.name))
   spec made = step.pieces.sum(piece => piece.weight)
   spec added = step.added_weight()
   claim succeeds
@@ -158,14 +172,14 @@ pub fn Stock.apply(edit self, step: Step) -> Balance {
   claim if succeeds {
     every name: Text {
       @on_hand.has(name)
-        == (step.makes(name) or ((old self).on_hand.has(name) and not step.sources.has(name)))
+        == (step.makes(name) or ((old self).on_hand.has(name) and not step.draws_on(name)))
     }
   }
 
   claim if succeeds {
     every name: Text {
       @weight_of(name)
-        == (if step.sources.has(name) { 0 } else { (old self).weight_of(name) })
+        == (if step.draws_on(name) { 0 } else { (old self).weight_of(name) })
           + weight_named(step.pieces, name)
     }
   }
@@ -193,17 +207,17 @@ pub fn Stock.apply(edit self, step: Step) -> Balance {
   outcome
 }
 
-fn remove_all(edit on_hand: Map<Text, Weight>, names: [Text]) {
+fn remove_all(edit on_hand: Map<Text, Weight>, sources: [Source]) {
   claim every name: Text {
-    on_hand.get(name) == if names.has(name) { none } else { (old on_hand).get(name) }
+    on_hand.get(name) == if is_named(sources, name) { none } else { (old on_hand).get(name) }
   }
 
-  claim if every at, name in names { not names[..at].has(name) } {
-    on_hand.values().sum() + names.sum(name => (old on_hand).get(name) else 0)
+  claim if are_distinct(sources) {
+    on_hand.values().sum() + sources.sum(source => (old on_hand).get(source.name) else 0)
       == (old on_hand).values().sum()
   }
 
-  for name in names { _ = on_hand.swap_remove(name) }
+  for source in sources { _ = on_hand.swap_remove(source.name) }
 }
 
 pub fn add_all(edit on_hand: Map<Text, Weight>, pieces: [Piece]) {

@@ -1,4 +1,5 @@
-fn step(sources: List<Text>, pieces: [(Str, Weight)], drip: Weight = 0) -> Step {
+fn step(names: [Str], pieces: [(Str, Weight)], drip: Weight = 0) -> Step {
+  sources = names.map(name => Source { name })
   Step { sources, pieces: pieces.map(((name, weight)) => Piece { name, weight }), drip }
 }
 

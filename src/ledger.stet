@@ -1,6 +1,6 @@
 // Follows the cost of additions as it passes from piece to piece.
 import ./amounts { Money, SignedMoney, Weight }
-import ./cutting { Piece, Step }
+import ./cutting { Piece, Source, Step }
 
 // What has been spent so far. The pieces carry some as their own, and the rest is shared by all.
 pub type Ledger {
@@ -27,19 +27,19 @@ pub fn Ledger.own_cost(self, name: Str) -> Money { @own_costs.get(name) else 0 }
 pub fn Ledger.apply(edit self, step: Step, takers: [Piece]) {
   spec whole = takers.sum(piece => piece.weight)
   proved require whole.units <= Int.max_value()
-  proved require every at, name in step.sources { not step.sources[..at].has(name) }
+  proved require cutting.are_distinct(step.sources)
   claim never panics
   claim succeeds == ((old @spent + step.added_cost()).units <= Int.max_value())
   claim if succeeds { @spent == old @spent + step.added_cost() }
 
-  spec passed = step.added_cost() + step.sources.sum(name => (old self).own_cost(name))
+  spec passed = step.added_cost() + step.sources.sum(source => (old self).own_cost(source.name))
   claim if succeeds {
     @shared_cost == old @shared_cost + if whole == 0 { passed } else { 0 }
   }
 
   claim if succeeds {
     every name: Text {
-      kept = if step.sources.has(name) { 0 } else { (old self).own_cost(name) }
+      kept = if step.draws_on(name) { 0 } else { (old self).own_cost(name) }
       is_share_of(@own_cost(name) - kept, passed, takers, name)
     }
   }
@@ -69,18 +69,19 @@ pub spec fn is_share_of(
 }
 
 // Removes these pieces' costs, and returns their sum.
-fn collect(edit own_costs: Map<Text, Money>, names: [Text]) -> Money {
+fn collect(edit own_costs: Map<Text, Money>, sources: [Source]) -> Money {
   proved require own_costs.values().sum().units <= Int.max_value()
-  proved require every at, name in names { not names[..at].has(name) }
+  proved require cutting.are_distinct(sources)
   claim never panics
-  claim result == names.sum(name => (old own_costs).get(name) else 0)
+  claim result == sources.sum(source => (old own_costs).get(source.name) else 0)
   claim own_costs.values().sum() + result == (old own_costs).values().sum()
   claim every name: Text {
-    own_costs.get(name) == if names.has(name) { none } else { (old own_costs).get(name) }
+    own_costs.get(name)
+      == if cutting.is_named(sources, name) { none } else { (old own_costs).get(name) }
   }
 
   var total: Money = 0
-  for name in names { total += own_costs.swap_remove(name) else 0 }
+  for source in sources { total += own_costs.swap_remove(source.name) else 0 }
   total
 }
 

@@ -1,7 +1,7 @@
 // Takes a step with additions of these costs, in which no piece is waste.
-fn Ledger.take_step(edit self, sources: List<Text>, costs: [Money], pieces: [(Str, Weight)]) {
+fn Ledger.take_step(edit self, names: [Str], costs: [Money], pieces: [(Str, Weight)]) {
   step = Step {
-    sources,
+    sources: names.map(name => Source { name }),
     additions: costs.map(cost => cutting.Addition { line: 1, label: "rusk", weight: 0, cost }),
     pieces: pieces.map(((name, weight)) => Piece { name, weight }),
   }

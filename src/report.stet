@@ -143,7 +143,7 @@ fn step_table(written: Sheet, settled: Account, has_additions: Bool) -> Text {
       "{balance.pieces}",
       "{balance.drip}",
       "{balance.unexplained}",
-      "{next.verb.name} {next.step.sources.join(" + ")}",
+      "{next.verb.name} {next.step.sources.map(source => source.name).join(" + ")}",
     ]
     if has_additions { row.insert(2, "{balance.added}") }
     rows.push(row)

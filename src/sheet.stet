@@ -2,7 +2,7 @@
 import unicode
 import ./amounts { Money, Weight }
 import ./costing { Listing }
-import ./cutting { Addition, Piece, Step }
+import ./cutting { Addition, Piece, Source, Step }
 import ./sections { Entry, Problem, Section }
 
 pub type Unit = kg | lb
@@ -88,7 +88,7 @@ fn read_step(section: Section, sources: Str, edit names: Names) -> Step {
       fail Problem { line: section.line, message: `expected a name on each side of "+"` }
     }
 
-    step.sources.push(names.spelling_of(source.trim()))
+    step.sources.push(Source { name: names.spelling_of(source.trim()) })
   }
 
   for entry in section.entries {

@@ -11,6 +11,8 @@ fn problem_in(text: Str) -> Text {
 // The text starts on line 5.
 fn problem_after_purchase(text: Str) -> Text { problem_in("{purchase_lines}{text}") }
 
+fn whole(names: [Str]) -> List<Source> { names.map(name => Source { name }) }
+
 test "a sheet is read, with each name in its first spelling" {
   sheet = read("""
     Prices:
@@ -33,8 +35,16 @@ test "a sheet is read, with each name in its first spelling" {
     == [Listing { line: 2, fate: :sold(12.5) }, Listing { line: 3, fate: :discarded }]
   pieces: List<Piece> = [Piece { name: "Épaule", weight: 6 }, Piece { name: "bone", weight: 3 }]
   expect sheet.steps == [
-    WrittenStep { line: 8, verb: :cut, step: Step { sources: ["carcass"], pieces, drip: 0.3 } },
-    WrittenStep { line: 13, verb: :grind, step: Step { sources: ["bone", "Épaule"], pieces: [] } },
+    WrittenStep {
+      line: 8,
+      verb: :cut,
+      step: Step { sources: whole(["carcass"]), pieces, drip: 0.3 },
+    },
+    WrittenStep {
+      line: 13,
+      verb: :grind,
+      step: Step { sources: whole(["bone", "Épaule"]), pieces: [] },
+    },
   ]
 }
 
@@ -90,12 +100,12 @@ test "a name can't contain a plus or an equals sign" {
 test "only drip itself is drip" {
   name = each("dripping", "drip tray", "beef drip")
   expect read("{purchase_lines}cut carcass:\n{name} = 2").steps[0].step
-    == Step { sources: ["carcass"], pieces: [Piece { name, weight: 2 }] }
+    == Step { sources: whole(["carcass"]), pieces: [Piece { name, weight: 2 }] }
 }
 
 test "a comment runs from the first # to the end of its line" {
   expect read("{purchase_lines}cut carcass: # lot #4\n# rib = 1 # sold\nloin = 2").steps[0].step
-    == Step { sources: ["carcass"], pieces: [Piece { name: "loin", weight: 2 }] }
+    == Step { sources: whole(["carcass"]), pieces: [Piece { name: "loin", weight: 2 }] }
 }
 
 fn additions_in(lines: Str) -> List<Addition> {
