@@ -29,7 +29,9 @@ pub spec fn Account.weight(self) -> SignedWeight {
 // Whether there is a piece of this name once the first `done` steps have been taken.
 spec fn is_left(written: Sheet, done: Int, name: Text) -> Bool {
   step = written.steps.get(done - 1)?.step else return name == cutting.carcass
-  step.makes(name) or (is_left(written, done - 1, name) and not step.draws_on(name))
+  step.makes(name)
+    or (is_left(written, done - 1, name) and not step.draws_on(name))
+    or cutting.rest_of(step.sources, name, weight_left(written, done - 1, name)) > 0
 }
 
 // What all the pieces of this name weigh once the first `done` steps have been taken.
@@ -38,13 +40,13 @@ spec fn weight_left(written: Sheet, done: Int, name: Text) -> SignedWeight {
 
   step = written.steps.get(done - 1)?.step
     else return if name == cutting.carcass { written.purchase.weight } else { 0 }
-  kept = if step.draws_on(name) { 0 } else { weight_left(written, done - 1, name) }
+  kept = cutting.rest_of(step.sources, name, weight_left(written, done - 1, name))
   kept + cutting.weight_named(step.pieces, name)
 }
 
-// What a step's sources weigh when its turn comes.
+// What a step takes of its sources when its turn comes.
 spec fn source_weight(written: Sheet, at: Int, step: Step) -> SignedWeight {
-  step.sources.sum(source => weight_left(written, at, source.name))
+  step.sources.sum(source => source.taken_from(weight_left(written, at, source.name)))
 }
 
 // The weight that was bought, and added by the first `done` steps.
@@ -53,11 +55,14 @@ spec fn weight_in(written: Sheet, done: Int) -> SignedWeight {
     + written.steps.first_items(max(done, 0)).sum(each_step => each_step.step.added_weight())
 }
 
-// Whether a step's sources are all there and named once, its pieces and drip fit in them and its
-// additions, and the weight so far doesn't overflow.
+// Whether a step's sources are all there and named once, no part is more than there is, its pieces
+// and drip fit in what it takes and adds, and the weight so far doesn't overflow.
 spec fn is_possible(written: Sheet, at: Int) -> Bool {
   step = written.steps.get(at)?.step else return false
-  (every source in step.sources { is_left(written, at, source.name) })
+  (every source in step.sources {
+    whole = weight_left(written, at, source.name)
+    is_left(written, at, source.name) and source.taken_from(whole) <= whole
+  })
     and cutting.are_distinct(step.sources)
     and step.pieces.sum(piece => piece.weight) + step.drip
       <= source_weight(written, at, step) + step.added_weight()
@@ -150,18 +155,21 @@ spec fn times_listed(costed: Costing, name: Text) -> Int {
     + costed.waste.count(piece => piece.name == name)
 }
 
-// Whether a step uses this piece up, and neither it nor a later one makes another of that name.
+// Whether a step takes all of this piece, and neither it nor a later one makes any more of it.
 spec fn is_used_up_by(written: Sheet, at: Int, name: Text) -> Bool {
   user = written.steps.get(at) else return false
-  user.step.draws_on(name)
+  whole = weight_left(written, at, name)
+  user.step.sources.any(source => source.name == name and source.taken_from(whole) == whole)
     and every later in at..written.steps.size { not written.steps[later].step.makes(name) }
 }
 
 proof fn stays_gone(written: Sheet, at: Int, name: Text, done: Int) {
-  require is_used_up_by(written, at, name), at < done <= written.steps.size
+  require is_possible(written, at),
+    is_used_up_by(written, at, name),
+    at < done <= written.steps.size
 
   about is_used_up_by(written, at, name), is_left(written, done, name)
-  claim not is_left(written, done, name)
+  claim not is_left(written, done, name) and weight_left(written, done, name) == 0
 
   decreases done
 
@@ -291,7 +299,7 @@ pub fn settle(written: Sheet) -> Account {
     invariant stock.drip == written.steps[..at].sum(each_step => each_step.step.drip)
     invariant stock.unexplained == balances.sum(balance => balance.unexplained)
 
-    prove next.step.sources.sum(source => stock.weight_of(source.name))
+    prove next.step.sources.sum(source => source.taken_from(stock.weight_of(source.name)))
       == source_weight(written, at, next.step)
     balance = stock.apply(next.step) catch refusal {
       prove not is_possible(written, at)
@@ -431,6 +439,9 @@ fn explain_step(refusal: cutting.Refusal, written: Sheet, at: Size) -> Text {
       }
     }
     :named_twice(name) => "\"{name}\" is named twice as a source"
+    :part_too_heavy(name, part, on_hand) => {
+      "the step takes {part} {unit} of \"{name}\", but there is only {on_hand} {unit}"
+    }
     :additions_too_heavy => "the weight that was bought and added is too large to add up"
     :pieces_too_heavy(available) => {
       supply = if has_additions { "source and additions are" } else { "source is" }

@@ -1,10 +1,20 @@
 // Follows the carcass's weight as it is cut up and ground.
-import ./amounts { Money, Weight }
+import ./amounts { Money, SignedWeight, Weight }
 
 pub data Piece { name: Text, weight: Weight }
 
-// A piece that a step uses.
-pub data Source { name: Text }
+pub type Part = Weight where it > 0
+
+// A piece that a step uses. With no part, it uses all that there is.
+pub data Source { name: Text, part: Part? = none }
+
+pub spec fn Source.taken_from(self, whole: SignedWeight) -> SignedWeight { @part else whole }
+
+// What these sources leave of a piece that weighed `whole`.
+pub spec fn rest_of(sources: [Source], name: Text, whole: SignedWeight) -> SignedWeight {
+  user = sources.first_where(source => source.name == name) else return whole
+  if user.part is some(part) and part < whole { whole - part } else { 0 }
+}
 
 pub spec fn is_named(sources: [Source], name: Text) -> Bool {
   sources.any(source => source.name == name)
@@ -17,8 +27,7 @@ pub spec fn are_distinct(sources: [Source]) -> Bool {
 // Something that goes into a step besides its sources, such as rusk or labour. It's never a piece.
 pub data Addition { line: Int, label: Text, weight: Weight, cost: Money }
 
-// One cut or grind. It uses up all of each source and addition, and leaves the pieces in their
-// place.
+// One cut or grind. It uses up its sources and additions, and leaves the pieces in their place.
 pub data Step {
   sources: List<Source>,
   additions: List<Addition> = [],
@@ -26,9 +35,7 @@ pub data Step {
   drip: Weight = 0,
 }
 
-pub spec fn Step.added_weight(self) -> amounts.SignedWeight {
-  @additions.sum(addition => addition.weight)
-}
+pub spec fn Step.added_weight(self) -> SignedWeight { @additions.sum(addition => addition.weight) }
 
 pub spec fn Step.added_cost(self) -> amounts.SignedMoney {
   @additions.sum(addition => addition.cost)
@@ -50,6 +57,7 @@ pub data Balance {
 pub type Refusal =
   | not_on_hand(Text)
   | named_twice(Text)
+  | part_too_heavy(name: Text, part: Weight, on_hand: Weight)
   | additions_too_heavy
   | pieces_too_heavy(available: Weight)
   | drip_too_heavy(missing: Weight)
@@ -105,31 +113,37 @@ fn balance(sources: Weight, added: Weight, pieces: [Piece], drip: Weight) -> Bal
   Balance { sources, added, pieces: available - missing, drip, unexplained: missing - drip }
 }
 
-// Whether each source is on hand, and is named only once.
+// Whether each source is on hand, with enough for its part, and is named only once.
 spec fn Stock.can_supply(self, sources: [Source]) -> Bool {
-  are_distinct(sources) and every source in sources { @on_hand.has(source.name) }
+  are_distinct(sources) and every source in sources {
+    @on_hand.get(source.name) is some(whole) and source.taken_from(whole) <= whole
+  }
 }
 
 // Returns the weight that a step would use up.
 fn Stock.weigh(self, sources: [Source]) -> Weight {
   claim never panics
   claim succeeds == @can_supply(sources)
-  claim if succeeds { result == sources.sum(source => @weight_of(source.name)) }
+  claim if succeeds {
+    result == sources.sum(source => source.taken_from(@weight_of(source.name)))
+  }
 
-  // The sources and the rest add up to what is on hand, so the total can't overflow.
-  spec var rest = SpecMap.of(@on_hand)
+  // The sources and the other pieces are all on hand, so the total can't overflow.
+  spec var others = SpecMap.of(@on_hand)
   var total: Weight = 0, seen = Set<Text>()
   for at, source in sources {
-    invariant total + rest.entry_list().sum(entry => entry.value) == @on_hand.values().sum()
-    invariant every name: Text { seen.has(name) or rest.get(name) == @on_hand.get(name) }
+    invariant total + others.entry_list().sum(entry => entry.value) <= @on_hand.values().sum()
+    invariant every name: Text { seen.has(name) or others.get(name) == @on_hand.get(name) }
     invariant every name: Text { seen.has(name) == is_named(sources[..at], name) }
     invariant @can_supply(sources[..at])
 
     name = source.name
-    weight = @on_hand.get(name) else fail Refusal.not_on_hand(name)
+    whole = @on_hand.get(name) else fail Refusal.not_on_hand(name)
     if not seen.add(name) { fail Refusal.named_twice(name) }
-    spec rest = rest.without(name)
-    total += weight
+    taken = source.part else whole
+    if taken > whole { fail Refusal.part_too_heavy(name, taken, whole) }
+    spec others = others.without(name)
+    total += taken
   }
 
   total
@@ -142,7 +156,7 @@ fn Stock.weigh_additions(self, additions: [Addition]) -> Weight {
   claim succeeds == ((@purchased + @added + added).units <= Int.max_value())
   claim if succeeds { result == added }
 
-  before: amounts.SignedWeight = @purchased + @added
+  before: SignedWeight = @purchased + @added
   var total = before
   for addition in additions {
     total = total.checked_add(addition.weight) else fail Refusal.additions_too_heavy
@@ -159,7 +173,7 @@ pub fn Stock.apply(edit self, step: Step) -> Balance {
 
   // A step is refused just when it uses what isn't there, would make weight out of nothing, or adds
   // more than can be counted.
-  spec used = step.sources.sum(source => (old self).weight_of(source.name))
+  spec used = step.sources.sum(source => source.taken_from((old self).weight_of(source.name)))
   spec made = step.pieces.sum(piece => piece.weight)
   spec added = step.added_weight()
   claim succeeds
@@ -167,20 +181,21 @@ pub fn Stock.apply(edit self, step: Step) -> Balance {
       and made + step.drip <= used + added
       and (old @purchased + old @added + added).units <= Int.max_value())
 
-  // The sources are gone, the pieces are added, and everything else stays as it was. This takes two
-  // claims, since a piece that weighs nothing is still on hand, and can be priced or cut.
+  // What was taken is gone, the pieces are added, and everything else stays as it was. This takes
+  // two claims, since a piece that weighs nothing is still on hand, and can be priced or cut.
   claim if succeeds {
     every name: Text {
       @on_hand.has(name)
-        == (step.makes(name) or ((old self).on_hand.has(name) and not step.draws_on(name)))
+        == (step.makes(name)
+          or ((old self).on_hand.has(name) and not step.draws_on(name))
+          or rest_of(step.sources, name, (old self).weight_of(name)) > 0)
     }
   }
 
   claim if succeeds {
     every name: Text {
       @weight_of(name)
-        == (if step.draws_on(name) { 0 } else { (old self).weight_of(name) })
-          + weight_named(step.pieces, name)
+        == rest_of(step.sources, name, (old self).weight_of(name)) + weight_named(step.pieces, name)
     }
   }
 
@@ -199,7 +214,7 @@ pub fn Stock.apply(edit self, step: Step) -> Balance {
   claim if succeeds { @added == old @added + added }
 
   outcome = balance(@weigh(step.sources), @weigh_additions(step.additions), step.pieces, step.drip)
-  remove_all(edit @on_hand, step.sources)
+  take_all(edit @on_hand, step.sources)
   add_all(edit @on_hand, step.pieces)
   @added += outcome.added
   @drip += outcome.drip
@@ -207,17 +222,36 @@ pub fn Stock.apply(edit self, step: Step) -> Balance {
   outcome
 }
 
-fn remove_all(edit on_hand: Map<Text, Weight>, sources: [Source]) {
+fn take_all(edit on_hand: Map<Text, Weight>, sources: [Source]) {
+  proved require are_distinct(sources)
+  proved require every source in sources {
+    on_hand.get(source.name) is some(whole) and source.taken_from(whole) <= whole
+  }
+
+  claim never panics
   claim every name: Text {
-    on_hand.get(name) == if is_named(sources, name) { none } else { (old on_hand).get(name) }
+    if not is_named(sources, name) { on_hand.get(name) == (old on_hand).get(name) }
   }
 
-  claim if are_distinct(sources) {
-    on_hand.values().sum() + sources.sum(source => (old on_hand).get(source.name) else 0)
-      == (old on_hand).values().sum()
+  claim every source in sources {
+    whole = (old on_hand).get(source.name) else 0
+    on_hand.has(source.name) == (source.taken_from(whole) < whole)
+      and (on_hand.get(source.name) else 0) == whole - source.taken_from(whole)
   }
 
-  for source in sources { _ = on_hand.swap_remove(source.name) }
+  claim on_hand.values().sum()
+      + sources.sum(source => source.taken_from((old on_hand).get(source.name) else 0))
+    == (old on_hand).values().sum()
+
+  for source in sources {
+    if source.part is some(part)
+        and edit on_hand.get(source.name) is some(weight)
+        and part < weight {
+      weight -= part
+    } else {
+      _ = on_hand.swap_remove(source.name)
+    }
+  }
 }
 
 pub fn add_all(edit on_hand: Map<Text, Weight>, pieces: [Piece]) {
@@ -241,6 +275,6 @@ pub fn add_all(edit on_hand: Map<Text, Weight>, pieces: [Piece]) {
   }
 }
 
-pub spec fn weight_named(pieces: [Piece], name: Text) -> amounts.SignedWeight {
+pub spec fn weight_named(pieces: [Piece], name: Text) -> SignedWeight {
   pieces.sum(piece => if piece.name == name { piece.weight } else { 0 })
 }

@@ -89,3 +89,40 @@ test "the weight that was bought and added has to fit, even if it was lost on th
   expect stock.apply(step(["a"], []).adding([0.001, 0.001])) fails :additions_too_heavy
   expect stock.apply(step(["a"], []).adding([0.001])).unexplained == 1.001
 }
+
+// Adds a part to the step's sources.
+fn Step.taking(take self, part: Part, name: Str) -> Step {
+  Step { ..self, sources: @sources + [Source { name, part }] }
+}
+
+test "a step uses just its part, and the rest pools with any more" {
+  var stock = broken_down()
+  expect stock.apply(step(["trim"], [("mince", 16), ("leg", 1)], drip: 0.25).taking(8, "leg"))
+    == Balance { sources: 18, pieces: 17, drip: 0.25, unexplained: 0.75 }
+  expect stock.on_hand == Map<Text, Weight>.of_pairs([("loin", 60), ("leg", 23), ("mince", 16)])
+}
+
+test "pieces and drip are checked against the part" {
+  var stock = broken_down()
+  expect stock.apply(step([], [("a", 8.001)]).taking(8, "leg")) fails :pieces_too_heavy(8)
+  expect stock.apply(step([], [("a", 7)], drip: 1.001).taking(8, "leg")) fails :drip_too_heavy(1)
+}
+
+test "a part may be all that there is, which leaves nothing, but not more" {
+  var stock = broken_down()
+  _ = stock.apply(step([], []).taking(9.999, "trim"))
+  expect stock.apply(step([], [("trim", 0.002)]).taking(0.002, "trim")) fails :part_too_heavy(
+    "trim",
+    0.002,
+    0.001,
+  )
+  _ = stock.apply(step([], []).taking(0.001, "trim"))
+  expect not stock.on_hand.has("trim")
+}
+
+test "a step names a piece only once, whole or in part" {
+  var stock = broken_down()
+  part: Part = each(3, 30)
+  expect stock.apply(step(["trim"], []).taking(part, "trim")) fails :named_twice("trim")
+  expect stock.apply(step([], []).taking(2, "trim").taking(part, "trim")) fails :named_twice("trim")
+}
