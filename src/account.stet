@@ -11,7 +11,7 @@ pub data Account {
   costing: Costing,
   added_weight: Weight,
   added_cost: Money,
-  added_cost_shared: Money,  // The part of added_cost that had no weight left to take it.
+  added_cost_shared: Money,  // The part of added_cost that had only waste, or nothing, to take it.
   drip: Weight,
   unexplained: Weight,
   balances: List<Balance>,
@@ -76,6 +76,10 @@ spec fn is_balance_of(written: Sheet, at: Int, balance: Balance) -> Bool {
     and balance.pieces == step.pieces.sum(piece => piece.weight)
     and balance.drip == step.drip
     and balance.unexplained == balance.sources + balance.added - balance.pieces - balance.drip
+    and every source in step.sources {
+      source.part is none
+        or balance.wholes.get(source.name) == weight_left(written, at, source.name)
+    }
 }
 
 // Whether a Stock holds just what the first `done` steps leave.
@@ -125,7 +129,8 @@ spec fn added_upstream(written: Sheet, done: Int, name: Text) -> SignedMoney {
   decreases max(done, 0)
 
   step = written.steps.get(done - 1)?.step else return 0
-  kept = if step.draws_on(name) { 0 } else { added_upstream(written, done - 1, name) }
+  rest = cutting.rest_of(step.sources, name, weight_left(written, done - 1, name))
+  kept = if rest == 0 { 0 } else { added_upstream(written, done - 1, name) }
   if not takes_cost(written, done - 1, name) { return kept }
   kept
     + step.added_cost()
@@ -137,6 +142,18 @@ spec fn has_no_spoiled_step(written: Sheet) -> Bool {
   every at, next in written.steps {
     any piece in next.step.pieces {
       piece.weight > 0 and not is_waste(written, at + 1, piece.name)
+    }
+  }
+}
+
+// Whether no step takes part of a piece that had something added, and leaves the rest as waste.
+spec fn has_no_costly_waste(written: Sheet) -> Bool {
+  every at, next in written.steps {
+    every source in next.step.sources {
+      whole = weight_left(written, at, source.name)
+      if source.taken_from(whole) < whole and is_waste(written, at + 1, source.name) {
+        added_upstream(written, at, source.name) == 0
+      }
     }
   }
 }
@@ -205,13 +222,16 @@ pub fn settle(written: Sheet) -> Account {
     (written.purchase.cost + result.added_cost).units <= Int.max_value()
   }
 
-  // Added cost is some product's own, unless a step had nothing left to take it.
+  // Added cost is some product's own, unless a step had nothing left to take it, or left it on
+  // waste.
   claim if succeeds {
     result.costing.products.sum(product => product.own_cost) + result.added_cost_shared
       == result.added_cost
   }
 
-  claim if succeeds and has_no_spoiled_step(written) { result.added_cost_shared == 0 }
+  claim if succeeds and has_no_spoiled_step(written) and has_no_costly_waste(written) {
+    result.added_cost_shared == 0
+  }
 
   // No product pays for what was added to other meat, and one with no weight pays for nothing.
   claim if succeeds {
@@ -311,7 +331,7 @@ pub fn settle(written: Sheet) -> Account {
     balances.push(balance)
   }
 
-  costs = follow_costs(written)
+  costs = follow_costs(written, balances)
   costed = costing.allocate(stock, written.prices, costs) catch refusal {
     fail explain_costing(refusal, written)
   }
@@ -328,13 +348,21 @@ pub fn settle(written: Sheet) -> Account {
 }
 
 // Passes the additions' cost down through the steps, whose weights are known to be right.
-fn follow_costs(written: Sheet) -> Ledger {
+fn follow_costs(written: Sheet, balances: [Balance]) -> Ledger {
+  proved require balances.size == written.steps.size
+  proved require every at, balance in balances {
+    is_possible(written, at) and is_balance_of(written, at, balance)
+  }
+
   proved require every at in 0..written.steps.size { is_sound(written.steps[at].step) }
   claim never panics
   claim succeeds == ((written.purchase.cost + added_cost(written)).units <= Int.max_value())
   claim if succeeds { result.spent == written.purchase.cost + added_cost(written) }
   claim if succeeds { result.shared_cost >= written.purchase.cost }
-  claim if succeeds and has_no_spoiled_step(written) { result.shared_cost == written.purchase.cost }
+  claim if succeeds and has_no_spoiled_step(written) and has_no_costly_waste(written) {
+    result.shared_cost == written.purchase.cost
+  }
+
   claim if succeeds { is_ledger_after(written, written.steps.size, result) }
 
   var costs = Ledger(written.purchase.cost)
@@ -348,7 +376,7 @@ fn follow_costs(written: Sheet) -> Ledger {
     // Added cost is only ever on meat that's still there, so at the end it is all on products.
     invariant is_ledger_after(written, at, costs)
 
-    follow_step(edit costs, written, at, last_uses) catch _ {
+    follow_step(edit costs, written, at, balances[at], last_uses) catch _ {
       fail Problem {
         line: next.line,
         message: "the cost of what was bought and added is too large to add up",
@@ -365,8 +393,15 @@ spec fn is_sound(step: Step) -> Bool {
     and cutting.are_distinct(step.sources)
 }
 
-fn follow_step(edit costs: Ledger, written: Sheet, at: Size, last_uses: Map<Text, Int>) {
+fn follow_step(
+  edit costs: Ledger,
+  written: Sheet,
+  at: Size,
+  balance: Balance,
+  last_uses: Map<Text, Int>,
+) {
   proved require at < written.steps.size and is_sound(written.steps[at].step)
+  proved require is_possible(written, at) and is_balance_of(written, at, balance)
   proved require are_last_uses(last_uses, written.steps)
   proved require is_ledger_after(written, at, costs)
   claim never panics
@@ -377,14 +412,33 @@ fn follow_step(edit costs: Ledger, written: Sheet, at: Size, last_uses: Map<Text
   }
 
   claim if succeeds { costs.shared_cost >= old costs.shared_cost }
-  claim if succeeds and has_no_spoiled_step(written) { costs.shared_cost == old costs.shared_cost }
+  claim if succeeds and has_no_spoiled_step(written) and has_no_costly_waste(written) {
+    costs.shared_cost == old costs.shared_cost
+  }
+
   claim if succeeds { is_ledger_after(written, at + 1, costs) }
 
   step = written.steps[at].step
   takers = find_takers(written, at, last_uses)
-  prove step.sources.sum(source => costs.own_cost(source.name))
-    <= step.sources.sum(source => added_upstream(written, at, source.name))
-  costs.apply(step, takers)
+  prove step.sources.sum(
+    source => ledger.cost_taken(source, costs.own_cost(source.name), balance.wholes)
+  ) <= step.sources.sum(source => added_upstream(written, at, source.name))
+  costs.apply(step, balance.wholes, takers)
+
+  // The rest of a piece keeps some of its cost, but waste may carry none.
+  for source in step.sources {
+    if source.part is not none and is_waste_after(written, at, source.name, last_uses) {
+      costs.write_off(source.name)
+    }
+  }
+}
+
+fn is_waste_after(written: Sheet, at: Size, name: Text, last_uses: Map<Text, Int>) -> Bool {
+  proved require are_last_uses(last_uses, written.steps)
+  claim result == is_waste(written, at + 1, name)
+
+  written.prices.get(name)?.fate == :discarded
+    and not (last_uses.get(name) is some(user) and user > at)
 }
 
 // Returns the pieces of a step that aren't waste.
@@ -399,10 +453,9 @@ fn find_takers(written: Sheet, at: Size, last_uses: Map<Text, Int>) -> List<cutt
       == if is_waste(written, at + 1, name) { 0 } else { cutting.weight_named(pieces, name) }
   }
 
-  written.steps[at].step.pieces.filter(piece => {
-    written.prices.get(piece.name)?.fate != :discarded
-      or (last_uses.get(piece.name) is some(user) and user > at)
-  })
+  written.steps[at].step.pieces.filter(
+    piece => not is_waste_after(written, at, piece.name, last_uses)
+  )
 }
 
 spec fn are_last_uses(last_uses: Map<Text, Int>, steps: [WrittenStep]) -> Bool {

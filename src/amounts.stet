@@ -40,6 +40,25 @@ pub fn cost_at(weight: Weight, price: Money) -> Money? {
   Money.of(try SignedMoney(price).mul(SignedWeight(weight), :half_up))
 }
 
+// `part / whole` of a cost, rounded half up to the cent.
+pub spec fn rounded_share(
+  cost: SignedMoney,
+  part: SignedWeight,
+  whole: SignedWeight,
+) -> SignedMoney {
+  if whole <= 0 { return 0 }
+  SignedMoney.units((2 * cost.units * part.units + whole.units) / (2 * whole.units))
+}
+
+pub fn share_by_weight(cost: Money, part: Weight, whole: Weight) -> Money {
+  proved require part <= whole and whole > 0
+  claim never panics
+  claim result == rounded_share(cost, part, whole)
+  claim result <= cost and if part == whole { result == cost }
+
+  SignedMoney(cost).mul_div(part.units, whole.units, :half_up) else never
+}
+
 // The library also reads signs and exponents, which on a cutting sheet can only be typing slips.
 fn is_plain_number(text: Str) -> Bool { text.bytes.all(byte => byte.is_digit() or byte == '.') }
 

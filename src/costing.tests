@@ -20,7 +20,7 @@ fn cost_pieces(
       pieces: made.filter(piece => piece.name == name),
     }
 
-    spending.apply(step, step.pieces)
+    spending.apply(step, Map(), step.pieces)
   }
 
   allocate(stock, prices, spending)

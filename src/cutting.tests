@@ -97,8 +97,9 @@ fn Step.taking(take self, part: Part, name: Str) -> Step {
 
 test "a step uses just its part, and the rest pools with any more" {
   var stock = broken_down()
+  wholes = Map<Text, Weight>.of_pairs([("leg", 30)])
   expect stock.apply(step(["trim"], [("mince", 16), ("leg", 1)], drip: 0.25).taking(8, "leg"))
-    == Balance { sources: 18, pieces: 17, drip: 0.25, unexplained: 0.75 }
+    == Balance { sources: 18, pieces: 17, drip: 0.25, unexplained: 0.75, wholes }
   expect stock.on_hand == Map<Text, Weight>.of_pairs([("loin", 60), ("leg", 23), ("mince", 16)])
 }
 

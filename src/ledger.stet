@@ -23,23 +23,25 @@ pub fn Ledger.new(purchase_cost: Money) -> Ledger {
 pub fn Ledger.own_cost(self, name: Str) -> Money { @own_costs.get(name) else 0 }
 
 // Passes the cost of a step's additions, and what its sources carry, to `takers`: those of its
-// pieces that aren't waste. If they weigh nothing, that cost is shared by all.
-pub fn Ledger.apply(edit self, step: Step, takers: [Piece]) {
+// pieces that aren't waste. If they weigh nothing, that cost is shared by all. `wholes` has the
+// weight of each piece that the step takes a part of.
+pub fn Ledger.apply(edit self, step: Step, wholes: Map<Text, Weight>, takers: [Piece]) {
   spec whole = takers.sum(piece => piece.weight)
   proved require whole.units <= Int.max_value()
-  proved require cutting.are_distinct(step.sources)
+  proved require cutting.are_distinct(step.sources) and parts_fit(step.sources, wholes)
   claim never panics
   claim succeeds == ((old @spent + step.added_cost()).units <= Int.max_value())
   claim if succeeds { @spent == old @spent + step.added_cost() }
 
-  spec passed = step.added_cost() + step.sources.sum(source => (old self).own_cost(source.name))
+  spec passed = step.added_cost()
+    + step.sources.sum(source => cost_taken(source, (old self).own_cost(source.name), wholes))
   claim if succeeds {
     @shared_cost == old @shared_cost + if whole == 0 { passed } else { 0 }
   }
 
   claim if succeeds {
     every name: Text {
-      kept = if step.draws_on(name) { 0 } else { (old self).own_cost(name) }
+      kept = cost_kept(step.sources, name, (old self).own_cost(name), wholes)
       is_share_of(@own_cost(name) - kept, passed, takers, name)
     }
   }
@@ -49,9 +51,47 @@ pub fn Ledger.apply(edit self, step: Step, takers: [Piece]) {
     spent = spent.checked_add(addition.cost) else fail TooCostly {}
   }
 
-  passing: Money = spent - @spent + collect(edit @own_costs, step.sources)
+  passing: Money = spent - @spent + collect(edit @own_costs, step.sources, wholes)
   @spent = spent
   if passing > 0 and not hand_out(edit @own_costs, passing, takers) { @shared_cost += passing }
+}
+
+// Has everything share the cost that a piece carries.
+pub fn Ledger.write_off(edit self, name: Text) {
+  claim never panics
+  claim @spent == old @spent and @shared_cost == old @shared_cost + (old self).own_cost(name)
+  claim every other: Text {
+    @own_cost(other) == if other == name { 0 } else { (old self).own_cost(other) }
+  }
+
+  @shared_cost += @own_costs.swap_remove(name) else 0
+}
+
+pub spec fn parts_fit(sources: [Source], wholes: Map<Text, Weight>) -> Bool {
+  every source in sources {
+    if source.part is some(part) { wholes.get(source.name) is some(whole) and part <= whole }
+  }
+}
+
+// What a source takes of the cost that its piece carries.
+pub spec fn cost_taken(
+  source: Source,
+  carried: SignedMoney,
+  wholes: Map<Text, Weight>,
+) -> SignedMoney {
+  part = source.part else return carried
+  amounts.rounded_share(carried, part, wholes.get(source.name) else 0)
+}
+
+// What these sources leave of the cost that a piece carries.
+pub spec fn cost_kept(
+  sources: [Source],
+  name: Text,
+  carried: SignedMoney,
+  wholes: Map<Text, Weight>,
+) -> SignedMoney {
+  user = sources.first_where(source => source.name == name) else return carried
+  carried - cost_taken(user, carried, wholes)
 }
 
 // Whether `share` is less than a cent from this name's part of `cost` by weight. It's never more
@@ -68,20 +108,35 @@ pub spec fn is_share_of(
     and amounts.is_fair_share(share, cost, part.units, takers.sum(piece => piece.weight).units)
 }
 
-// Removes these pieces' costs, and returns their sum.
-fn collect(edit own_costs: Map<Text, Money>, sources: [Source]) -> Money {
+// Removes the cost that each source takes with it, and returns the sum.
+fn collect(
+  edit own_costs: Map<Text, Money>,
+  sources: [Source],
+  wholes: Map<Text, Weight>,
+) -> Money {
   proved require own_costs.values().sum().units <= Int.max_value()
-  proved require cutting.are_distinct(sources)
+  proved require cutting.are_distinct(sources) and parts_fit(sources, wholes)
   claim never panics
-  claim result == sources.sum(source => (old own_costs).get(source.name) else 0)
+  claim result
+    == sources.sum(source => cost_taken(source, (old own_costs).get(source.name) else 0, wholes))
   claim own_costs.values().sum() + result == (old own_costs).values().sum()
   claim every name: Text {
-    own_costs.get(name)
-      == if cutting.is_named(sources, name) { none } else { (old own_costs).get(name) }
+    (own_costs.get(name) else 0)
+      == cost_kept(sources, name, (old own_costs).get(name) else 0, wholes)
   }
 
   var total: Money = 0
-  for source in sources { total += own_costs.swap_remove(source.name) else 0 }
+  for source in sources {
+    carried = own_costs.swap_remove(source.name) else 0
+    taken = match source.part {
+      some(part) => amounts.share_by_weight(carried, part, wholes[source.name])
+      none => carried
+    }
+
+    if taken < carried { own_costs[source.name] = carried - taken }
+    total += taken
+  }
+
   total
 }
 

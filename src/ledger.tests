@@ -6,7 +6,7 @@ fn Ledger.take_step(edit self, names: [Str], costs: [Money], pieces: [(Str, Weig
     pieces: pieces.map(((name, weight)) => Piece { name, weight }),
   }
 
-  @apply(step, step.pieces)
+  @apply(step, Map(), step.pieces)
 }
 
 fn Ledger.costs_of(self, names: [Str]) -> Text { names.map(name => "{@own_cost(name)}").join(" ") }
@@ -54,4 +54,37 @@ test "the purchase and all additions have to fit" {
   expect costs.take_step(["a"], [0.01, 0.01], [("b", 1)]) fails TooCostly {}
   costs.take_step(["a"], [0.01], [("b", 1)])
   expect costs.own_cost("b") == 0.02
+}
+
+// Returns the costs of the part and of the rest, for a piece that carries `cost`.
+fn divide(cost: Money, part: cutting.Part, whole: Weight) -> Text {
+  var costs = Ledger(0)
+  costs.take_step(["carcass"], [cost], [("rest", whole)])
+  step = Step {
+    sources: [Source { name: "rest", part }],
+    pieces: [Piece { name: "part", weight: part }],
+  }
+
+  costs.apply(step, Map.of_pairs([("rest", whole)]), step.pieces)
+  costs.costs_of(["part", "rest"])
+}
+
+test "a part takes its share of the cost by weight, rounded half up" {
+  expect divide(4.02, 2, 8) == "1.01 3.01"
+  expect divide(4.02, 6, 8) == "3.02 1.00"
+  expect divide(0.01, 0.499, 1) == "0.00 0.01"
+  expect divide(0.01, 0.5, 1) == "0.01 0.00"
+  expect divide(4.02, 8, 8) == "4.02 0.00"
+}
+
+test "the largest cost and weights that fit are divided exactly" {
+  expect divide(92_233_720_368_547_758.07, 9_223_372_036_854_775.806, 9_223_372_036_854_775.807)
+    == "92233720368547758.06 0.01"
+}
+
+test "cost that is written off is shared by all" {
+  var costs = Ledger(100)
+  costs.take_step(["carcass"], [4], [("fat", 1), ("leg", 3)])
+  costs.write_off("fat")
+  expect costs.shared_cost == 101 and costs.costs_of(["fat", "leg"]) == "0.00 3.00"
 }
