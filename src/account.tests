@@ -101,3 +101,42 @@ test "additions that are too large to add up are refused" {
   expect problem_in("cut carcass:\n+ gold = 0 for 92233720368547708.08")
     == "5: the cost of what was bought and added is too large to add up"
 }
+
+test "a part needs a piece that is still on hand" {
+  expect problem_in("cut 2 of loin:") == `5: there is no piece called "loin" above this line`
+  expect problem_in("cut 4 of carcass:\ncut 6 of carcass:\ncut 1 of carcass:")
+    == `7: "carcass" was already used up on line 6`
+}
+
+test "the rest of a piece needs a price, unless nothing is left" {
+  first = "cut carcass:\nfat = 10\n"
+  last = "of fat:\nlard = 9\nprices:\nlard = 1"
+  expect problem_in("{first}grind 10 {last}") == "no problem"
+  expect problem_in("{first}grind 9.999 {last}")
+    == `5: "fat" is left after cutting, so it needs a price or "discard" under "prices:"`
+}
+
+test "meat that is held back by taking a part pays for none of the batch" {
+  expect own_costs(
+    "grind 6 of carcass:\n+ rusk = 0 for 8\nsausages = 6\nprices:\nsausages = 9\ncarcass = 5"
+  ) == "sausages 8.00, carcass 0.00"
+}
+
+test "a part's share of cost goes by what there was before the step" {
+  first = "cut carcass:\n+ cure = 0 for 10\nham = 10\n"
+  expect own_costs("{first}cut 4 of ham:\nslices = 3\nham = 1\nprices:\nham = 9\nslices = 9")
+    == "ham 7.00, slices 3.00"
+}
+
+test "the added cost on a rest that is discarded is shared by all" {
+  first = "cut carcass:\n+ labour = 0 for 10\nleg = 5\nfat = 5\ngrind 2 of fat:\nlard = 2\n"
+  prices = "prices:\nleg = 9\nlard = 1\nfat = discard"
+  expect own_costs("{first}{prices}") == "leg 5.00, lard 2.00"
+  settled = settle_lines("{first}{prices}")
+  expect settled.added_cost_shared == 3
+    and settled.costing.products.sum(product => product.cost) == 60
+
+  // The rest isn't waste while a later step still uses some of it.
+  expect own_costs("{first}grind 1 of fat:\nlard = 1\n{prices}") == "leg 5.00, lard 3.00"
+  expect own_costs("{first}grind fat:\nlard = 1\n{prices}") == "leg 5.00, lard 5.00"
+}

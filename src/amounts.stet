@@ -59,6 +59,11 @@ pub fn share_by_weight(cost: Money, part: Weight, whole: Weight) -> Money {
   SignedMoney(cost).mul_div(part.units, whole.units, :half_up) else never
 }
 
+// Whether this is written as a number, even one that's too large or has too many decimals.
+pub fn is_number(text: Str) -> Bool {
+  is_plain_number(text) and text.count(".") <= 1 and text.bytes.any(byte => byte.is_digit())
+}
+
 // The library also reads signs and exponents, which on a cutting sheet can only be typing slips.
 fn is_plain_number(text: Str) -> Bool { text.bytes.all(byte => byte.is_digit() or byte == '.') }
 

@@ -4,6 +4,7 @@ import unicode
 import ./account { Account }
 import ./amounts { SignedMoney, SignedWeight, Weight }
 import ./costing { Product }
+import ./cutting { Source }
 import ./sections { Problem }
 import ./sheet { Purchase, Sheet }
 
@@ -143,13 +144,17 @@ fn step_table(written: Sheet, settled: Account, has_additions: Bool) -> Text {
       "{balance.pieces}",
       "{balance.drip}",
       "{balance.unexplained}",
-      "{next.verb.name} {next.step.sources.map(source => source.name).join(" + ")}",
+      "{next.verb.name} {next.step.sources.map(describe_source).join(" + ")}",
     ]
     if has_additions { row.insert(2, "{balance.added}") }
     rows.push(row)
   }
 
   unicode.format_table(rows, alignments)
+}
+
+fn describe_source(source: Source) -> Text {
+  if source.part is some(part) { "{part} of {source.name}" } else { source.name }
 }
 
 fn addition_table(written: Sheet) -> Text {

@@ -59,7 +59,7 @@ fn read_purchase(section: Section) -> Purchase {
     else fail unexpected(unit_entry.line, `"kg" or "lb"`, unit_entry.value)
 
   weight_entry = only_entry(section, "weight")
-  weight = read_weight(weight_entry)
+  weight = read_weight(weight_entry.line, weight_entry.value)
   if weight == 0 {
     fail unexpected(weight_entry.line, "a weight above 0", weight_entry.value)
   }
@@ -88,7 +88,7 @@ fn read_step(section: Section, sources: Str, edit names: Names) -> Step {
       fail Problem { line: section.line, message: `expected a name on each side of "+"` }
     }
 
-    step.sources.push(Source { name: names.spelling_of(source.trim()) })
+    step.sources.push(read_source(section.line, source.trim(), edit names))
   }
 
   for entry in section.entries {
@@ -97,7 +97,7 @@ fn read_step(section: Section, sources: Str, edit names: Names) -> Step {
       continue
     }
 
-    weight = read_weight(entry)
+    weight = read_weight(entry.line, entry.value)
     if entry.name.equals_no_case_ascii("drip") {
       step.drip = amounts.SignedWeight(step.drip).checked_add(weight)
         else fail Problem { line: entry.line, message: "the drip is too large to add up" }
@@ -107,6 +107,20 @@ fn read_step(section: Section, sources: Str, edit names: Names) -> Step {
   }
 
   step
+}
+
+// Reads "NAME" or "WEIGHT of NAME". A heading has just one space between its words.
+fn read_source(line: Int, typed: Str, edit names: Names) -> Source {
+  (number, after_number) = typed.cut(' ')
+  (word, after_word) = (after_number else "").cut(' ')
+  if not (word.equals_no_case_ascii("of") and amounts.is_number(number)) {
+    return Source { name: names.spelling_of(typed) }
+  }
+
+  name = after_word else fail Problem { line, message: `expected a name after "of"` }
+  part = cutting.Part.of(read_weight(line, number))
+    else fail unexpected(line, "a weight above 0", number)
+  Source { name: names.spelling_of(name), part }
 }
 
 // Returns none if the entry isn't an addition.
@@ -130,7 +144,7 @@ fn read_addition(entry: Entry, label: Str) -> Addition {
   keyword = word.lower_ascii()
   if keyword is not "for" | "at" { fail unexpected(line, forms, entry.value) }
 
-  weight = read_weight(Entry { ..entry, value: typed_weight })
+  weight = read_weight(line, typed_weight)
   money = amounts.read_money(typed_money)
     else fail unexpected(line, "a cost or a price such as 2.35, with up to 2 decimals", typed_money)
   if keyword == "for" { return Addition { line, label, weight, cost: money } }
@@ -161,9 +175,9 @@ fn read_fate(entry: Entry) -> costing.Fate {
   :sold(price)
 }
 
-fn read_weight(entry: Entry) -> Weight {
-  amounts.read_weight(entry.value)
-    else fail unexpected(entry.line, "a weight such as 12.5, with up to 3 decimals", entry.value)
+fn read_weight(line: Int, typed: Str) -> Weight {
+  amounts.read_weight(typed)
+    else fail unexpected(line, "a weight such as 12.5, with up to 3 decimals", typed)
 }
 
 // A name with a "+" could never be cut or ground, since a heading would read it as two.

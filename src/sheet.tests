@@ -162,3 +162,43 @@ test "an addition outside a step is refused" {
   expect problem_after_purchase("prices:\n+ rusk = {each("1 for 2", "2")}")
     == "6: an addition has to be in a cut or a grind"
 }
+
+fn sources_in(heading: Str) -> List<Source> {
+  read("{purchase_lines}prices:\nFat = 1\ngrind {heading}:").steps[0].step.sources
+}
+
+test "a source may be a part, in any capitals and spacing" {
+  expect sources_in("trim+8 of fat + .5 \tOF\u{a0}Eye  of round+2.5000 Of 2 of hearts") == [
+    Source { name: "trim" },
+    Source { name: "Fat", part: 8 },
+    Source { name: "Eye of round", part: 0.5 },
+    Source { name: "2 of hearts", part: 2.5 },
+  ]
+}
+
+test "any other source is a name" {
+  name = each(
+    "eye of round",
+    "109 rib",
+    "8",
+    "of fat",
+    "8 offal",
+    "8of fat",
+    "2 legs of lamb",
+    "1/2 of loin",
+    "1.2.3 of fat",
+    ". of fat",
+  )
+  expect sources_in(name) == [Source { name }]
+}
+
+test "mistakes in a part" {
+  zero = each("0", "0.000")
+  expect problem_after_purchase("grind {zero} of fat:")
+    == "5: expected a weight above 0, but found \"{zero}\""
+
+  unfit = each("1.0005", "9223372036854775.808")
+  expect problem_after_purchase("grind {unfit} of fat:")
+    == "5: expected a weight such as 12.5, with up to 3 decimals, but found \"{unfit}\""
+  expect problem_after_purchase("grind 8 of + fat:") == `5: expected a name after "of"`
+}
