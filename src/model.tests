@@ -36,11 +36,13 @@ type Place = Int where 0 <= it <= 3
 // all.
 data DrawnAddition { label: TypedName, grams: AddedGrams, basis: Basis, cents: Cents, place: Place }
 
+// A part is drawn as tenths of what there is, so it may be 0, all of it or too much.
 data DrawnStep {
   verb: Verb,
   source: u8,
   source_spelling: Spelling,
   other_sources: [TypedName?; 2],
+  parts: [Tenths?; 3],  // There is one for each source.
   pieces: [(TypedName, Tenths)?; 3],
   drips: [Tenths?; 2],
   additions: [DrawnAddition?; 2],
@@ -61,7 +63,8 @@ data DrawnSheet {
 
 data ModelPiece { name: Name, grams: Int }
 data ModelAddition { line: Int, label: Text, grams: Int, cents: Int }
-data ModelStep { sources: List<Name>, added_cents: Int, pieces: List<ModelPiece> }
+data ModelSource { name: Name, whole: Int, part: Int? }
+data ModelStep { sources: List<ModelSource>, added_cents: Int, pieces: List<ModelPiece> }
 data ModelProduct { name: Name, grams: Int, price: Int }
 data ModelListing { name: Name, price: Cents? }
 
@@ -145,19 +148,36 @@ fn Model.write_additions(edit self, additions: [DrawnAddition], place: Int) {
   }
 }
 
+fn ModelSource.written_with(self, name: Str) -> Text {
+  if @part is some(grams) { "{kilos(grams)} of {name}" } else { name }
+}
+
 fn Model.add_step(edit self, step: DrawnStep) {
   first = @pieces.get(Int(step.source) % max(@pieces.size, 1))?.name else Name.carcass
   var typed_sources: List<TypedName> = [TypedName { name: first, spelling: step.source_spelling }]
   typed_sources.append(step.other_sources.filter_map(other => other))
-  sources = typed_sources.map(typed => typed.name)
   line = @text.count("\n") + 1
-  spelled = typed_sources.map(typed => @spell(typed))
+  var sources = List<ModelSource>(), spelled = List<Text>()
+  for at, typed in typed_sources {
+    whole = @grams_of(typed.name)
+
+    // A piece with no weight counts as 1 g, or any part of it would just be refused for being 0.
+    part = step.parts[at].map(tenths => max(whole, 1) * tenths / 10)
+    source = ModelSource { name: typed.name, whole, part }
+    spelled.push(source.written_with(@spell(typed)))
+    sources.push(source)
+  }
+
   @text.add("{step.verb.name} {spelled.join(" + ")}:\n")
 
   source_mistake = @mistake_in(sources)
-  used = @pieces.filter(piece => sources.has(piece.name)).sum(piece => piece.grams)
-  @pieces.retain(piece => not sources.has(piece.name))
-  for name in sources { @last_used[Int(name)] = line }
+  used = sources.sum(source => source.part else source.whole)
+  for source in sources {
+    @pieces.retain(piece => piece.name != source.name)
+    rest = source.whole - (source.part else source.whole)
+    if rest > 0 { @pieces.push(ModelPiece { name: source.name, grams: rest }) }
+    @last_used[Int(source.name)] = line
+  }
 
   additions = step.additions.filter_map(addition => addition)
   added = additions.sum(addition => addition.grams)
@@ -194,7 +214,8 @@ fn Model.add_step(edit self, step: DrawnStep) {
   }
 
   missing = used + added - made - drip
-  heading = "{step.verb.name} {sources.map(name => @shown(name)).join(" + ")}"
+  shown = sources.map(source => source.written_with(@shown(source.name)))
+  heading = "{step.verb.name} {shown.join(" + ")}"
   @step_rows.push([
     "{line}",
     kilos(used),
@@ -208,11 +229,27 @@ fn Model.add_step(edit self, step: DrawnStep) {
   @unexplained += missing
 }
 
-fn Model.mistake_in(self, sources: [Name]) -> Text? {
-  for at, name in sources {
+fn Model.mistake_in(self, sources: [ModelSource]) -> Text? {
+  if sources.any(source => source.part == 0) {
+    return `expected a weight above 0, but found "0.000"`
+  }
+
+  for at, source in sources {
+    name = source.name
     quoted = "\"{@shown(name)}\""
-    if sources[..at].has(name) { return "{quoted} is named twice as a source" }
-    if @has(name) { continue }
+    if sources[..at].any(earlier => earlier.name == name) {
+      return "{quoted} is named twice as a source"
+    }
+
+    if @has(name) {
+      if source.part is some(part) and part > source.whole {
+        unit = @unit.name
+        return "the step takes {kilos(part)} {unit} of {quoted}, but there is only {kilos(source.whole)} {unit}"
+      }
+
+      continue
+    }
+
     line = @last_used[Int(name)] else return "there is no piece called {quoted} above this line"
     return "{quoted} was already used up on line {line}"
   }
@@ -267,15 +304,20 @@ fn model_shares(cost: Int, values: [Int]) -> List<Int> {
 
 fn Model.is_waste(self, name: Name, made_by: Int) -> Bool {
   @listings.any(listing => listing.name == name and listing.price is none)
-    and not @steps[made_by + 1..].any(later => later.sources.has(name))
+    and not @steps[made_by + 1..].any(later => later.sources.any(source => source.name == name))
 }
 
 // Returns the added cost that each Name ends up with, and what no piece could take.
 fn Model.follow_added_cost(self) -> ([Int; 5], Int) {
   var carried = [0; 5], stranded = 0
   for at, step in @steps {
-    cents = step.added_cents + step.sources.sum(name => carried[Int(name)])
-    for name in step.sources { carried[Int(name)] = 0 }
+    var cents = step.added_cents
+    for source in step.sources {
+      had = carried[Int(source.name)]
+      taken = if source.part is some(part) { rounded(had * part, source.whole) } else { had }
+      cents += taken
+      carried[Int(source.name)] -= taken
+    }
 
     var takers = List<Name>()
     for piece in step.pieces {
@@ -289,6 +331,11 @@ fn Model.follow_added_cost(self) -> ([Int; 5], Int) {
     } else {
       for place, share in model_shares(cents, weights) { carried[Int(takers[place])] += share }
     }
+  }
+
+  // Whatever is thrown away at the end can't keep its cost.
+  for listing in @listings.filter(each_listing => each_listing.price is none) {
+    stranded += replace(edit carried[Int(listing.name)], 0)
   }
 
   (carried, stranded)
@@ -493,8 +540,15 @@ fn check_with_and_without_additions(take drawn: DrawnSheet) {
   check_sheet(drawn)
 }
 
-test "the report or the message agrees with the model" (drawn: DrawnSheet) {
+// The same goes for parts.
+fn check_with_and_without_parts(take drawn: DrawnSheet) {
   check_with_and_without_additions(drawn)
+  for edit step in drawn.steps { step.parts = [none; 3] }
+  check_with_and_without_additions(drawn)
+}
+
+test "the report or the message agrees with the model" (drawn: DrawnSheet) {
+  check_with_and_without_parts(drawn)
 }
 
 // Generated values lean toward 0 and the ends of their ranges, so those sheets seldom end with
@@ -534,6 +588,7 @@ fn busy_step(edit rng: random.Rng, is_round: Bool) -> DrawnStep {
     source: u8(rng.below(256)),
     source_spelling: Spelling.all[rng.below(3)],
     other_sources: [if rng.below(3) == 0 { any_name(edit rng) } else { none }, none],
+    parts: [busy_part(edit rng), busy_part(edit rng), none],
     pieces: [
       (any_name(edit rng), 1 + rng.below(5)),
       (any_name(edit rng), 5),
@@ -542,6 +597,10 @@ fn busy_step(edit rng: random.Rng, is_round: Bool) -> DrawnStep {
     drips: [rng.below(6), rng.below(11)],
     additions: [busy_addition(edit rng, is_round), busy_addition(edit rng, is_round)],
   }
+}
+
+fn busy_part(edit rng: random.Rng) -> Tenths? {
+  if rng.below(2) == 0 { none } else { 1 + rng.below(11) }
 }
 
 fn busy_addition(edit rng: random.Rng, is_round: Bool) -> DrawnAddition? {
@@ -560,5 +619,5 @@ fn any_name(edit rng: random.Rng) -> TypedName {
 }
 
 test "sheets with many products agree with the model" (seed: u64) {
-  check_with_and_without_additions(busy_sheet(seed))
+  check_with_and_without_parts(busy_sheet(seed))
 }
