@@ -423,10 +423,53 @@ fn follow_step(
   prove step.sources.sum(
     source => ledger.cost_taken(source, costs.own_cost(source.name), balance.wholes)
   ) <= step.sources.sum(source => added_upstream(written, at, source.name))
-  costs.apply(step, balance.wholes, takers)
+  prove every name: Text {
+    kept = ledger.cost_kept(step.sources, name, costs.own_cost(name), balance.wholes)
+    0 <= kept <= costs.own_cost(name)
+      and if kept > 0 {
+        cutting.rest_of(step.sources, name, weight_left(written, at, name)) > 0
+      }
+  }
 
-  // The rest of a piece keeps some of its cost, but waste may carry none.
-  for source in step.sources {
+  spec before = costs
+  costs.apply(step, balance.wholes, takers)
+  prove every name: Text {
+    if is_waste(written, at + 1, name) {
+      costs.own_cost(name)
+        == ledger.cost_kept(step.sources, name, before.own_cost(name), balance.wholes)
+    }
+  }
+
+  prove every name: Text {
+    if costs.own_cost(name) > 0 { weight_left(written, at + 1, name) > 0 }
+  }
+
+  prove every name: Text {
+    costs.own_cost(name) <= added_upstream(written, at + 1, name)
+  }
+
+  write_off_waste(edit costs, written, at, last_uses)
+}
+
+// The rest of a piece keeps some of its cost, but waste may carry none.
+fn write_off_waste(edit costs: Ledger, written: Sheet, at: Size, last_uses: Map<Text, Int>) {
+  proved require at < written.steps.size and are_last_uses(last_uses, written.steps)
+  spec sources = written.steps[at].step.sources
+  claim never panics
+  claim costs.spent == old costs.spent and costs.shared_cost >= old costs.shared_cost
+  claim if every source in sources {
+    not is_waste(written, at + 1, source.name) or (old costs).own_cost(source.name) == 0
+  } {
+    costs.shared_cost == old costs.shared_cost
+  }
+
+  claim every name: Text {
+    is_wasted = is_waste(written, at + 1, name)
+      and sources.any(source => source.name == name and source.part is not none)
+    costs.own_cost(name) == if is_wasted { 0 } else { (old costs).own_cost(name) }
+  }
+
+  for source in written.steps[at].step.sources {
     if source.part is not none and is_waste_after(written, at, source.name, last_uses) {
       costs.write_off(source.name)
     }

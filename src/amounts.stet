@@ -46,6 +46,9 @@ pub spec fn rounded_share(
   part: SignedWeight,
   whole: SignedWeight,
 ) -> SignedMoney {
+  claim if cost >= 0 and 0 <= part <= whole { 0 <= result <= cost }
+  claim if cost >= 0 and 0 < part == whole { result == cost }
+
   if whole <= 0 { return 0 }
   SignedMoney.units((2 * cost.units * part.units + whole.units) / (2 * whole.units))
 }
@@ -54,7 +57,6 @@ pub fn share_by_weight(cost: Money, part: Weight, whole: Weight) -> Money {
   proved require part <= whole and whole > 0
   claim never panics
   claim result == rounded_share(cost, part, whole)
-  claim result <= cost and if part == whole { result == cost }
 
   SignedMoney(cost).mul_div(part.units, whole.units, :half_up) else never
 }

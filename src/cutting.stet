@@ -265,7 +265,21 @@ fn take_all(edit on_hand: Map<Text, Weight>, sources: [Source]) {
       + sources.sum(source => source.taken_from((old on_hand).get(source.name) else 0))
     == (old on_hand).values().sum()
 
-  for source in sources {
+  for at, source in sources {
+    invariant every name: Text {
+      if not is_named(sources[..at], name) { on_hand.get(name) == (old on_hand).get(name) }
+    }
+
+    invariant every earlier in sources[..at] {
+      whole = (old on_hand).get(earlier.name) else 0
+      on_hand.has(earlier.name) == (earlier.taken_from(whole) < whole)
+        and (on_hand.get(earlier.name) else 0) == whole - earlier.taken_from(whole)
+    }
+
+    invariant on_hand.values().sum()
+        + sources[..at].sum(earlier => earlier.taken_from((old on_hand).get(earlier.name) else 0))
+      == (old on_hand).values().sum()
+
     if source.part is some(part)
         and edit on_hand.get(source.name) is some(weight)
         and part < weight {
