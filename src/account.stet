@@ -193,6 +193,34 @@ proof fn stays_gone(written: Sheet, at: Int, name: Text, done: Int) {
   if done > at + 1 { stays_gone(written, at, name, done - 1) }
 }
 
+// All that was bought, or made by the first `done` steps, under this name.
+spec fn weight_made(written: Sheet, done: Int, name: Text) -> SignedWeight {
+  (if name == cutting.carcass { written.purchase.weight } else { 0 })
+    + written.steps.first_items(max(done, 0))
+      .sum(next => cutting.weight_named(next.step.pieces, name))
+}
+
+// All the parts that the first `done` steps take under this name.
+spec fn parts_taken(written: Sheet, done: Int, name: Text) -> SignedWeight {
+  written.steps.first_items(max(done, 0)).sum(next => parts_named(next.step.sources, name))
+}
+
+spec fn parts_named(sources: [cutting.Source], name: Text) -> SignedWeight {
+  sources.sum(source => if source.name == name { source.part else 0 } else { 0 })
+}
+
+proof fn never_overdrawn(written: Sheet, done: Int, name: Text) {
+  require 0 <= done <= written.steps.size, every at in 0..done { is_possible(written, at) }
+
+  about parts_taken(written, done, name)
+  claim parts_taken(written, done, name) + weight_left(written, done, name)
+    <= weight_made(written, done, name)
+
+  decreases done
+
+  if done > 0 { never_overdrawn(written, done - 1, name) }
+}
+
 pub fn settle(written: Sheet) -> Account {
   spec step_count = written.steps.size
   claim never panics
@@ -259,8 +287,8 @@ pub fn settle(written: Sheet) -> Account {
     result.unexplained == result.balances.sum(balance => balance.unexplained)
   }
 
-  // A sheet is refused just when a source is outweighed, missing or named twice, or what is left
-  // can't be costed.
+  // A sheet is refused just when a source is outweighed, missing, named twice or too light for its
+  // part, or what is left can't be costed.
   claim succeeds
     == ((every at in 0..step_count { is_possible(written, at) }) and can_be_costed(written))
 
@@ -294,6 +322,32 @@ pub fn settle(written: Sheet) -> Account {
     every piece in result.costing.waste {
       piece.weight == weight_left(written, step_count, piece.name)
         and written.prices.get(piece.name)?.fate == :discarded
+    }
+  }
+
+  // A part is never more than is on hand. What's left is what was there less the part, and pools
+  // with any more that the step makes.
+  claim if succeeds {
+    every at, next in written.steps {
+      every source in next.step.sources {
+        if source.part is some(part) {
+          name = source.name
+          whole = weight_left(written, at, name)
+          part <= whole
+            and weight_left(written, at + 1, name)
+              == whole - part + cutting.weight_named(next.step.pieces, name)
+            and is_left(written, at + 1, name) == (part < whole or next.step.makes(name))
+        }
+      }
+    }
+  }
+
+  // However many parts are taken of a piece, they and what's left never outweigh all that there
+  // was.
+  claim if succeeds {
+    every name: Text {
+      parts_taken(written, step_count, name) + weight_left(written, step_count, name)
+        <= weight_made(written, step_count, name)
     }
   }
 
@@ -417,6 +471,20 @@ fn follow_step(
   }
 
   claim if succeeds { is_ledger_after(written, at + 1, costs) }
+
+  // A rest that isn't waste or pooled keeps its cost less the part's share of what was on hand.
+  claim if succeeds {
+    every source in written.steps[at].step.sources {
+      name = source.name
+      carried = (old costs).own_cost(name)
+      if source.part is some(part)
+          and not written.steps[at].step.makes(name)
+          and not is_waste(written, at + 1, name) {
+        costs.own_cost(name)
+          == carried - amounts.rounded_share(carried, part, weight_left(written, at, name))
+      }
+    }
+  }
 
   step = written.steps[at].step
   takers = find_takers(written, at, last_uses)
