@@ -60,8 +60,7 @@ prices:
 - `cut NAME:` and `grind NAME + NAME:` use up all of the named pieces, and list what came from them.
   Steps are taken from top to bottom. `drip` is the weight that a step lost as moisture.
 - Pieces with the same name are pooled, as the two lots of `trim` are above. To cut two loins in
-  separate steps, give them different names. To use only part of a piece, list the rest among the
-  step's pieces, under the same name if you like.
+  separate steps, give them different names, or take part of the pool, as shown below.
 - `prices:` gives each finished piece a price per kg or lb, or `discard` if it is waste.
 - Weights have up to three decimals and money up to two, with no sign, currency symbol or commas.
   Extra zeros after the point are allowed, so `1.200` is 1.20 and never twelve hundred.
@@ -101,6 +100,25 @@ Each cost is rounded down to the cent. The spare cents go to the products that l
 and in a tie to the first in the price list. Sales values, costs per kg or lb and yields are rounded
 half up, only for display, so the yields may not add up to exactly 100.0%.
 
+## Taking part of a piece
+Any source of a `cut` or a `grind` may be a weight, `of`, and a name. This uses all of the trim, but
+only 8 kg or lb of the fat:
+
+```
+grind trim + 8 of fat:
+  ground beef = 47.5
+  drip = 0.2
+```
+
+- The step's pieces and drip are checked against just what it takes. The table of steps counts that
+  as `Source`, and shows the step as `grind trim + 8.000 of fat`.
+- The rest stays on hand under its name, and pools with any more of it, even from the same step. A
+  later step may use it. Otherwise it's sold or discarded as the price list says. If you take
+  exactly all that there is, nothing is left, so it needs no price.
+- A part can't be 0, or more than is on hand. A step names each piece only once, whole or in part.
+- A source that begins with a number and the word `of` is always a part. `eye of round` and
+  `109 rib` are just names, and you can take `2.5 of eye of round`.
+
 ## Sausages, bacon and other additions
 Any step may have additions, anywhere among its lines. This batch of sausages is from
 examples/pig.txt:
@@ -121,16 +139,12 @@ grind trim:
   piece.
 - The step's pieces and drip are checked against its sources plus its additions.
 
-**Set aside any meat that you hold back from a batch in an earlier step,** or it takes some of the
-batch's cost. Here the 2 kg of mince pays for none of the rusk, as it would if it were listed beside
-the sausages:
+**To hold meat back from a batch, take just the part that goes into it.** If there is 7.2 kg of
+trim, this leaves 2 kg as trim, which pays for none of the rusk. Listed beside the sausages, it
+would take some of the batch's cost.
 
 ```
-cut trim:
-  sausage meat = 5.2
-  mince = 2
-
-grind sausage meat:
+grind 5.2 of trim:
   + rusk = 0.8 at 2.35
   sausages = 6
 ```
@@ -139,13 +153,16 @@ A product's cost then has two parts:
 - **Own.** Added cost follows the meat. A step splits its additions' cost, and any added cost that
   its sources carry, among its pieces by weight. Spare cents go to the pieces that lost most by
   rounding down, and in a tie to the first in the step. Drip and unexplained weight take none. Nor
-  does waste, which is a piece that's marked `discard` and that no later step uses.
+  does waste, which is a piece that's marked `discard` and that no later step uses. A part of a
+  piece takes its share by weight of the piece's added cost, rounded half up to the cent, and the
+  rest keeps what remains.
 - **Shared.** This is the purchase cost, plus the added cost of any step with no weight left to take
-  it, such as a spoiled batch. Products share it by sales value less own cost, or 0 where that's
-  negative. If that gives 0 for every product, they share it by plain sales value.
+  it, such as a spoiled batch, and of any rest of a piece that ends up as waste. Products share it
+  by sales value less own cost, or 0 where that's negative. If that gives 0 for every product, they
+  share it by plain sales value.
 
-This is the report on examples/pig.txt. If there had been a spoiled batch with added cost, a line
-`Added cost shared by all:` would follow the additions.
+This is the report on examples/pig.txt. If there had been a spoiled batch or a discarded rest with
+added cost, a line `Added cost shared by all:` would follow the additions.
 
 ```
 Bought 42.500 kg for 178.50
@@ -185,14 +202,19 @@ Line     kg   Cost  Addition
 Proved for every sheet, from its steps and prices as they were read to the figures to be printed
 (`settle` in src/account.stet):
 - The products and the waste are exactly the pieces that the steps leave, each listed once, at its
-  weight, and at the sheet's price or as discarded. A section that was divided or ground is not
+  weight, and at the sheet's price or as discarded. A section that was all divided or ground is not
   sold, discarded or used again, unless that step or a later one makes a new piece of that name.
+- A part is never more than is on hand. What's left is exactly what was there less the part, plus
+  any more that the step makes, and taking all of it leaves no rest. All the parts taken of a name
+  and what's left of it never outweigh all that was bought or made under that name.
 - Products, waste, drip and unexplained weight add up to the weight that was bought and added.
-- Each step's balance gives that step's own sources, additions, pieces and drip, and the rest as
-  unexplained. The total added weight, drip and unexplained weight are the sums of these.
+- Each step's balance gives what that step takes of its sources, its additions, pieces and drip, and
+  the rest as unexplained. The total added weight, drip and unexplained weight are the sums of
+  these.
 - The products' costs add up to the purchase plus all additions, to the cent. Waste has no cost.
 - Every cent of added cost is some product's own, or is shared by all. None is shared by all if
-  every step makes some weight that isn't waste.
+  every step makes some weight that isn't waste, and no rest that is waste went through a step with
+  an addition that cost something.
 - A product has an own cost only if its meat went through a step with an addition that cost
   something. It is never more than those steps' additions, counting a step once for each route from
   it to the product.
@@ -201,9 +223,9 @@ Proved for every sheet, from its steps and prices as they were read to the figur
   and one with a price of 0 has only its own cost.
 - Without additions, no product has an own cost, and just the purchase cost is shared.
 - A sheet is costed unless one of these holds, and is refused if one does:
-  - A step's source isn't on hand or is named twice, or its pieces and drip outweigh its sources
-    plus its additions, or the weight bought and added so far is too large for 64-bit arithmetic.
-    The line given is that of the first such step.
+  - A step's source isn't on hand or is named twice, or a part is more than is on hand, or its
+    pieces and drip outweigh what it takes plus its additions, or the weight bought and added so far
+    is too large for 64-bit arithmetic. The line given is that of the first such step.
   - A finished piece has neither a price nor `discard`.
   - Nothing has any sales value.
   - One product's sales value is above about 92 trillion, which 64-bit arithmetic can't hold.
@@ -213,8 +235,10 @@ Proved of the rest:
 - A weight or a sum of money is read exactly or refused, and is never rounded.
 - The cost of a weight at a price is rounded half up to the cent, and refused only if it's too
   large.
+- Given what there was of a piece, a part takes its share by weight of the piece's added cost,
+  rounded half up to the cent. The rest keeps what remains, unless it is waste.
 - Given the pieces of a step that aren't waste, each takes its exact share by weight of the step's
-  added cost and its sources', to within a cent. No other piece gains any.
+  added cost and what its sources bring, to within a cent. No other piece gains any.
 - No file makes reading, costing or laying out the sheet crash, unless memory runs out.
 - A sheet that is refused prints no report, and exits with 1. Once a sheet has been read, an exit
   code of 0 means that its whole report was printed.
@@ -223,23 +247,24 @@ Proved of the rest:
 
 Where the proofs stop, so that this is only tested:
 - Opening the right file and reading its lines: where a line or a comment ends, which number belongs
-  to which piece or addition, what `for` and `at` mean, which spellings are one name, and which
-  lines are accepted. So it is only tested that no line is lost, and that a valid *file* gets a
-  report.
+  to which piece or addition, what `for`, `at` and `of` mean, which spellings are one name, and
+  which lines are accepted. So it is only tested that no line is lost, that a part of 0 is refused
+  on its line, and that a valid *file* gets a report.
 - The exact own cost that a product ends up with after several steps. The proofs cover each split,
   the total and the limit above.
 - Who gets the spare cents, and the order of the products and the waste.
 - The report's text: that each figure is in its place, the table's totals, the rounded sales values,
   costs per kg or lb and yields, the table of additions, and "Prices not used". So it is only tested
-  that a sheet without additions is laid out as it always was.
+  that a sheet without additions, or without parts, is laid out as it always was.
 - The wording of messages, the lines given for other mistakes, the escaping of control characters,
   and that a failure to read always exits with 2, and a failure to write with 3.
 
 The tests compare the whole report, or the message and its line, with a separate model on generated
-sheets, each with and without additions. Those have up to five names in several spellings, pieces
-without a price, wrong steps, and sections in different orders. Other tests mix every kind of line
-break, and put invisible marks at every place in a sheet. Badly written lines are tested by examples
-and by damaging valid sheets. Scripts cost sheets of 100,000 cuts, with and without additions.
+sheets, each with and without additions and parts. Those have up to five names in several spellings,
+pieces without a price, wrong steps, and sections in different orders. Other tests mix every kind of
+line break, and put invisible marks at every place in a sheet. Badly written lines are tested by
+examples and by damaging valid sheets. Scripts cost sheets of 100,000 cuts: plain, with additions
+and with parts.
 
 Checked at run time: if the total sales value or a cost per kg or lb is too large for 64-bit
 arithmetic, the sheet is refused with a message even though it was costed. So is a step whose drip
