@@ -199,59 +199,64 @@ Line     kg   Cost  Addition
 ```
 
 ## What is proved, and what is tested
-Proved for every sheet, from its steps and prices as they were read to the figures to be printed
-(`settle` in src/account.stet):
-- The products and the waste are exactly the pieces that the steps leave, each listed once, at its
-  weight, and at the sheet's price or as discarded. A section that was all divided or ground is not
-  sold, discarded or used again, unless that step or a later one makes a new piece of that name.
-- A part is never more than is on hand. What's left is exactly what was there less the part, plus
-  any more that the step makes, and taking all of it leaves no rest. All the parts taken of a name
-  and what's left of it never outweigh all that was bought or made under that name.
-- Products, waste, drip and unexplained weight add up to the weight that was bought and added.
-- Each step's balance gives what that step takes of its sources, its additions, pieces and drip, and
-  the rest as unexplained. The total added weight, drip and unexplained weight are the sums of
-  these.
-- The products' costs add up to the purchase plus all additions, to the cent. Waste has no cost.
-- Every cent of added cost is some product's own, or is shared by all. None is shared by all if
-  every step makes some weight that isn't waste, and no rest that is waste went through a step with
-  an addition that cost something.
-- A product has an own cost only if its meat went through a step with an addition that cost
-  something. It is never more than those steps' additions, counting a step once for each route from
-  it to the product.
-- Each product's shared cost is less than a cent from its exact share by sales value less own cost,
-  or by plain sales value if that leaves nothing of any product's. One with no weight costs nothing,
-  and one with a price of 0 has only its own cost.
-- Without additions, no product has an own cost, and just the purchase cost is shared.
-- A sheet is costed unless one of these holds, and is refused if one does:
-  - A step's source isn't on hand or is named twice, or a part is more than is on hand, or its
-    pieces and drip outweigh what it takes plus its additions, or the weight bought and added so far
-    is too large for 64-bit arithmetic. The line given is that of the first such step.
-  - A finished piece has neither a price nor `discard`.
-  - Nothing has any sales value.
-  - One product's sales value is above about 92 trillion, which 64-bit arithmetic can't hold.
-  - The purchase and the additions together cost more than about 92,000 trillion.
+These are proved for every sheet, from its steps and prices as they were read to the figures to be
+printed (`settle` in src/account.stet).
 
-Proved of the rest:
+Weight:
+- Products, waste, drip and unexplained weight add up to the weight that was bought and added.
+- The products and the waste are exactly the pieces that the steps leave. Each is listed once, at
+  its weight, and is priced or discarded as the sheet says.
+- A section that was all divided or ground is not sold, discarded or used again, unless that step or
+  a later one makes a new piece of that name.
+- A part is never more than is on hand. What's left is exactly what was there less the part, plus
+  any more that the step makes. Taking all of it leaves no rest.
+- All the parts taken of a piece, plus what's left, never outweigh all that there was of it.
+- Each step has the right weights for its sources, additions, pieces and drip, and what's missing is
+  unexplained. The sheet's added weight, drip and unexplained weight are the sums over its steps.
+
+Cost:
+- The products' costs add up to the purchase plus all additions, to the cent. Waste has no cost.
+- Each product's shared cost is less than a cent from its exact share, by the rule under **Shared**
+  above. A product with no weight costs nothing, and one with a price of 0 has only its own cost.
+- Every cent of added cost is either some product's own, or shared by all. It is shared by all only
+  if a step makes no weight but waste, or if the rest of a piece is discarded after a step added
+  cost to its meat.
+- A product's own cost is never more than the additions of the steps that its meat went through. If
+  meat from one step reaches it by two routes, this limit counts that step twice.
+- Without additions, no product has an own cost, and just the purchase cost is shared.
+
+A sheet that has been read is refused if any of these holds, and is costed otherwise:
+- A step is wrong: a source isn't on hand or is named twice, a part is more than is on hand, or the
+  pieces and drip outweigh what it takes plus its additions. The first such step's line is given.
+- A finished piece has neither a price nor `discard`.
+- Nothing has any sales value.
+- A figure is too large to hold. The limits are about 92 trillion for one product's sales value,
+  92,000 trillion for the cost bought and added, and 9,200 trillion for the weight.
+
+Proved of single calculations, and of the command:
 - A weight or a sum of money is read exactly or refused, and is never rounded.
 - The cost of a weight at a price is rounded half up to the cent, and refused only if it's too
   large.
-- Given what there was of a piece, a part takes its share by weight of the piece's added cost,
-  rounded half up to the cent. The rest keeps what remains, unless it is waste.
-- Given the pieces of a step that aren't waste, each takes its exact share by weight of the step's
-  added cost and what its sources bring, to within a cent. No other piece gains any.
+- A part takes its share by weight of the piece's added cost, rounded half up to the cent. The rest
+  keeps what remains, unless it is waste.
+- When added cost is split among pieces, each takes its share by weight, to within a cent, and no
+  other piece gains any.
 - No file makes reading, costing or laying out the sheet crash, unless memory runs out.
-- A sheet that is refused prints no report, and exits with 1. Once a sheet has been read, an exit
-  code of 0 means that its whole report was printed.
-- All that is read is passed on to be costed. Apart from a wrong command line, it exits with 2 only
-  if opening or reading the file failed, and with 3 only if writing the report failed.
+- All that is read from the file is passed on to be costed. If a refusal comes back, the command
+  prints no report and exits with 1. If a report comes back, exit code 0 means that it was all
+  printed.
+- Apart from a wrong command line, it exits with 2 only if opening or reading the file failed, and
+  with 3 only if writing the report failed.
 
 Where the proofs stop, so that this is only tested:
 - Opening the right file and reading its lines: where a line or a comment ends, which number belongs
   to which piece or addition, what `for`, `at` and `of` mean, which spellings are one name, and
   which lines are accepted. So it is only tested that no line is lost, that a part of 0 is refused
   on its line, and that a valid *file* gets a report.
-- The exact own cost that a product ends up with after several steps. The proofs cover each split,
-  the total and the limit above.
+- That reading, costing and layout are joined up rightly, so that each refusal comes back to the
+  command as a refusal, and each report as a report.
+- That a step's added cost is split among the right pieces. So each product's exact own cost is only
+  tested, and so is the amount of "Added cost shared by all" when there is any.
 - Who gets the spare cents, and the order of the products and the waste.
 - The report's text: that each figure is in its place, the table's totals, the rounded sales values,
   costs per kg or lb and yields, the table of additions, and "Prices not used". So it is only tested
