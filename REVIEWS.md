@@ -44,3 +44,40 @@ Each sentence in README.md was read against its claims. Two gaps weren't stated,
 - No claim says that a step's split of added cost is given the right pieces. Nor does one say how
   much of the sheet's added cost is shared by all, once a batch is spoiled or a costly rest is
   discarded.
+
+## 2027-01-06, a second look (40f965b)
+**No bug found.** This looked where the review above didn't. Tried on the built program:
+- 29 pairs of names that are nearly the same, in accents, capitals, ligatures, widths, dashes and
+  invisible marks. Tables with Japanese, Thai, Hindi, Arabic, emoji and control characters.
+- 3,000 random sheets of up to 25 steps, of which 2,925 got a report and the others had no sales
+  value. Each report's sales values, costs per kg, yields and cost totals were worked out again from
+  its own figures. Each was then rewritten in six ways, and its products and costs stayed the same:
+  sources and additions reversed, whole sources written as parts, pieces split over two lines, drip
+  set to 0, sections moved, and the price list in capitals.
+- Slips in editing, such as a heading commented out, a step indented inside another, a price among
+  the pieces, a missing `+`, and `#` for pounds or in a name.
+- Sheets that are wide rather than long: one step with 100,000 sources, parts or additions, a name
+  of 2 MB or with 200,000 accents, a number of two million digits, and a mistake at the very end.
+  None took over 0.5 s.
+- Input from a terminal, a byte at a time, or closed. Pipes that don't block, a limit on the size of
+  the output, a report appended to its own sheet, odd file names and wrong arguments.
+
+### For the owner to decide
+These are in addition to the six above. They follow the tickets or NOTES.md, but could hurt a user.
+The first two buy 100 kg for 400.00.
+
+7. **A cheap by-product can be charged for the whole carcass.** Cut 80 of meat and 20 of bone (at
+   0.50). Grind the meat into 80 of pate (at 10.00), with `+ jars = 0 for 800`. The pate's own cost
+   equals its sales value, so it takes no shared cost, and seems to break even at 10.00 a kg. The
+   bone sells for 10.00 in all, and costs 400.00. With `bone = discard`, the pate costs 15.00 a kg.
+   Should the report warn when a product's own cost reaches its sales value?
+8. **Losing a step's heading can count meat twice, and hide missing weight.** Cut 60 of leg (at
+   12.00) and 20 of trim (at 4.00), which leaves 20 unexplained. Follow it with `#grind trim:` and
+   `mince = 20` (at 8.00). The mince joins the step above, so both trim and mince are sold, and
+   nothing is unexplained. This needs the step above to be short by at least that much, or else the
+   sheet is refused.
+9. **Indentation can suggest the wrong step.** Under `cut carcass:`, indent a `cut loin:` with its
+   chops deeper still, and then go back out a level for `shank = 10`. The shank is taken to come
+   from the loin. If it fits there is no warning, and missing weight shows on the wrong step.
+10. **One character in an older encoding refuses the sheet, with no line.** A `£` saved as
+    Windows-1252, even in a comment, gets only "the file isn't UTF-8 text".
