@@ -116,10 +116,24 @@ spec fn is_waste(written: Sheet, done: Int, name: Text) -> Bool {
     and every later, next in written.steps { later < done or not next.step.draws_on(name) }
 }
 
-// Whether a step makes some weight of this piece, which isn't waste.
-spec fn takes_cost(written: Sheet, at: Int, name: Text) -> Bool {
-  step = written.steps.get(at)?.step else return false
-  cutting.weight_named(step.pieces, name) > 0 and not is_waste(written, at + 1, name)
+// All the weight of this name that is used by the steps after the first `done`.
+spec fn weight_used(written: Sheet, done: Int, name: Text) -> SignedWeight {
+  claim result >= 0
+  decreases max(written.steps.size - done, 0)
+
+  step = written.steps.get(done)?.step else return 0
+  whole = weight_left(written, done, name)
+  whole - cutting.rest_of(step.sources, name, whole) + weight_used(written, done + 1, name)
+}
+
+// How much of what a step makes of a piece is sold or used. The earliest weight is used first, so
+// later steps only reach it once they have used what was there already.
+spec fn weight_counted(written: Sheet, at: Int, name: Text) -> SignedWeight {
+  step = written.steps.get(at)?.step else return 0
+  made = cutting.weight_named(step.pieces, name)
+  if written.prices.get(name)?.fate != :discarded { return made }
+  earlier = cutting.rest_of(step.sources, name, weight_left(written, at, name))
+  min(made, max(weight_used(written, at + 1, name) - earlier, 0))
 }
 
 // The cost of the additions of the steps that a piece's meat went through, among the first `done`.
@@ -131,18 +145,16 @@ spec fn added_upstream(written: Sheet, done: Int, name: Text) -> SignedMoney {
   step = written.steps.get(done - 1)?.step else return 0
   rest = cutting.rest_of(step.sources, name, weight_left(written, done - 1, name))
   kept = if rest == 0 { 0 } else { added_upstream(written, done - 1, name) }
-  if not takes_cost(written, done - 1, name) { return kept }
+  if weight_counted(written, done - 1, name) == 0 { return kept }
   kept
     + step.added_cost()
     + step.sources.sum(source => added_upstream(written, done - 1, source.name))
 }
 
-// Whether each step makes some weight that isn't waste.
+// Whether each step makes some weight that's sold or used.
 spec fn has_no_spoiled_step(written: Sheet) -> Bool {
   every at, next in written.steps {
-    any piece in next.step.pieces {
-      piece.weight > 0 and not is_waste(written, at + 1, piece.name)
-    }
+    any piece in next.step.pieces { weight_counted(written, at, piece.name) > 0 }
   }
 }
 
@@ -250,16 +262,13 @@ pub fn settle(written: Sheet) -> Account {
     (written.purchase.cost + result.added_cost).units <= Int.max_value()
   }
 
-  // Added cost is some product's own, unless a step had nothing left to take it, or left it on
-  // waste.
+  // Added cost is some product's own, unless a batch was spoiled.
   claim if succeeds {
     result.costing.products.sum(product => product.own_cost) + result.added_cost_shared
       == result.added_cost
   }
 
-  claim if succeeds and has_no_spoiled_step(written) and has_no_costly_waste(written) {
-    result.added_cost_shared == 0
-  }
+  claim if succeeds and has_no_spoiled_step(written) { result.added_cost_shared == 0 }
 
   // No product pays for what was added to other meat, and one with no weight pays for nothing.
   claim if succeeds {

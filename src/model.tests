@@ -302,40 +302,74 @@ fn model_shares(cost: Int, values: [Int]) -> List<Int> {
   shares
 }
 
-fn Model.is_waste(self, name: Name, made_by: Int) -> Bool {
-  @listings.any(listing => listing.name == name and listing.price is none)
-    and not @steps[made_by + 1..].any(later => later.sources.any(source => source.name == name))
+// What one step made of a piece, and how much of that later steps used. The purchase is step -1.
+data Lot { name: Name, made_by: Int, grams: Int, used: Int = 0 }
+
+// Takes each source from the earliest lots that still have some.
+fn Model.lots(self) -> List<Lot> {
+  var lots: List<Lot> = [Lot { name: :carcass, made_by: -1, grams: @weight }]
+  for at, step in @steps {
+    for source in step.sources {
+      var wanted = source.part else source.whole
+      for edit lot in lots {
+        if lot.name != source.name { continue }
+        grams = min(wanted, lot.grams - lot.used)
+        lot.used += grams
+        wanted -= grams
+      }
+    }
+
+    for piece in step.pieces {
+      lots.push(Lot { name: piece.name, made_by: at, grams: piece.grams })
+    }
+  }
+
+  lots
 }
 
-// Returns the added cost that each Name ends up with, and what no piece could take.
+fn Model.is_discarded(self, name: Name) -> Bool {
+  @listings.any(listing => listing.name == name and listing.price is none)
+}
+
+// The weight of a piece that this step and later ones use.
+fn Model.used_from(self, at: Int, name: Name) -> Int {
+  @steps[at..]
+    .flat_map(step => step.sources.filter(source => source.name == name))
+    .sum(source => source.part else source.whole)
+}
+
+// Returns the added cost that each Name ends up with, and that of the spoiled batches.
 fn Model.follow_added_cost(self) -> ([Int; 5], Int) {
+  lots = @lots()
   var carried = [0; 5], stranded = 0
   for at, step in @steps {
     var cents = step.added_cents
     for source in step.sources {
       had = carried[Int(source.name)]
-      taken = if source.part is some(part) { rounded(had * part, source.whole) } else { had }
+      out_of = if @is_discarded(source.name) {
+        min(source.whole, @used_from(at, source.name))
+      } else {
+        source.whole
+      }
+
+      taken = if source.part is some(part) { rounded(had * part, out_of) } else { had }
       cents += taken
       carried[Int(source.name)] -= taken
     }
 
     var takers = List<Name>()
-    for piece in step.pieces {
-      if not @is_waste(piece.name, at) { _ = takers.push_unique(piece.name) }
-    }
+    for piece in step.pieces { _ = takers.push_unique(piece.name) }
 
-    weights =
-      takers.map(name => step.pieces.filter(piece => piece.name == name).sum(piece => piece.grams))
+    weights = takers.map(name => {
+      made = lots.filter(lot => lot.name == name and lot.made_by == at)
+      made.sum(lot => if @is_discarded(name) { lot.used } else { lot.grams })
+    })
+
     if weights.sum() == 0 {
       stranded += cents
     } else {
       for place, share in model_shares(cents, weights) { carried[Int(takers[place])] += share }
     }
-  }
-
-  // Whatever is thrown away at the end can't keep its cost.
-  for listing in @listings.filter(each_listing => each_listing.price is none) {
-    stranded += replace(edit carried[Int(listing.name)], 0)
   }
 
   (carried, stranded)
@@ -553,7 +587,7 @@ test "the report or the message agrees with the model" (drawn: DrawnSheet) {
 
 // Generated values lean toward 0 and the ends of their ranges, so those sheets seldom end with
 // several products to share the cost. These are drawn so that they mostly do.
-fn busy_sheet(seed: u64) -> DrawnSheet {
+fn busy_sheet(seed: u64, discards_in_five: Int) -> DrawnSheet {
   var rng = random.new(seed)
 
   // With small round numbers, shares often tie and figures often fall on a half.
@@ -563,7 +597,7 @@ fn busy_sheet(seed: u64) -> DrawnSheet {
     price = if is_round { 25 * rng.below(4) } else { rng.below(5000) }
     listing = DrawnListing {
       spelling: Spelling.all[rng.below(3)],
-      price: if rng.below(5) == 0 { none } else { price },
+      price: if rng.below(5) < discards_in_five { none } else { price },
       rank: u8(rng.below(256)),
       is_above_steps: rng.below(2) == 0,
     }
@@ -619,5 +653,9 @@ fn any_name(edit rng: random.Rng) -> TypedName {
 }
 
 test "sheets with many products agree with the model" (seed: u64) {
-  check_with_and_without_parts(busy_sheet(seed))
+  check_with_and_without_parts(busy_sheet(seed, discards_in_five: 1))
+}
+
+test "sheets that use parts of discarded pieces agree with the model" (seed: u64) {
+  check_sheet(busy_sheet(seed, discards_in_five: 3))
 }
