@@ -1,9 +1,7 @@
 # Notes
 
 ## Open questions about the spec
-- **Who pays the added cost on a rest that is discarded?** Say that 20 kg of fat carries 5.00, a
-  step takes 8 kg, and the other 12 are discarded. The part takes only its 2.00, and waste may carry
-  none, so we put the other 3.00 under "Added cost shared by all", as for a spoiled batch.
+None.
 
 ## Rules that must always hold
 1. Every bit of weight that I bought or added shows up exactly once: as a product, as waste, as drip
@@ -23,6 +21,8 @@
 10. I can never take more of a piece than is on hand, and what's left is exactly what was there less
     what I took.
 11. A sheet that takes no part gets exactly the report that it got before there were parts.
+12. Weight that I throw away takes no added cost, and added cost is shared by all only for a spoiled
+    batch.
 
 ## Other rules
 - A step is rejected if its pieces fit its sources plus additions, but not once the recorded drip is
@@ -48,14 +48,15 @@
 - The rest of a piece stays on hand, and pools with any more of it. If a part is all that there is,
   the piece is used up. A rest that lacks a price is reported on the last step that listed it.
 - A part takes its share by weight of the piece's added cost, rounded half up to the cent, and the
-  rest keeps what remains.
+  rest keeps what remains. If the piece is marked `discard`, the share is out of just the weight on
+  hand that this step and later ones use.
 - A step splits its additions' cost, and the added cost that its sources carry, among its pieces by
   weight. Spare cents go to those that lost most, and in a tie to the first listed in the step. A
   name listed twice is one piece, at its first place. Drip, unexplained weight and waste take none.
-- A piece marked `discard` is waste only if no later step uses it, whole or in part. What the last
-  such step leaves of it is waste.
-- The shared cost is the purchase cost, plus the added cost of any step with no weight to take it,
-  and of any rest that is waste.
+- When a step splits added cost, a piece marked `discard` counts only for the weight that later
+  steps use of it. If several steps made it, the earliest weight is used first. What's left is waste.
+- The shared cost is the purchase cost, plus the added cost of any spoiled batch, which is a step
+  that makes no weight that's sold or used. That includes the added cost that its sources carry.
 - Any addition, even `0 for 0`, gives the report its lines and columns for additions.
 - A sheet is refused if the weight or the cost of the purchase plus its additions is too large to
   hold.

@@ -152,17 +152,25 @@ grind 5.2 of trim:
 A product's cost then has two parts:
 - **Own.** Added cost follows the meat. A step splits its additions' cost, and any added cost that
   its sources carry, among its pieces by weight. Spare cents go to the pieces that lost most by
-  rounding down, and in a tie to the first in the step. Drip and unexplained weight take none. Nor
-  does waste, which is a piece that's marked `discard` and that no later step uses. A part of a
-  piece takes its share by weight of the piece's added cost, rounded half up to the cent, and the
-  rest keeps what remains.
-- **Shared.** This is the purchase cost, plus the added cost of any step with no weight left to take
-  it, such as a spoiled batch, and of any rest of a piece that ends up as waste. Products share it
-  by sales value less own cost, or 0 where that's negative. If that gives 0 for every product, they
-  share it by plain sales value.
+  rounding down, and in a tie to the first in the step. Drip, unexplained weight and waste take
+  none. A part of a piece takes its share by weight of the piece's added cost, rounded half up to
+  the cent, and the rest keeps what remains.
+- **Shared.** This is the purchase cost, plus the added cost of any spoiled batch, which is a step
+  that makes no weight that's sold or used. Products share it by sales value less own cost, or 0
+  where that's negative. If that gives 0 for every product, they share it by plain sales value.
 
-This is the report on examples/pig.txt. If there had been a spoiled batch or a discarded rest with
-added cost, a line `Added cost shared by all:` would follow the additions.
+Weight that you throw away takes no added cost. So for a piece marked `discard`:
+- When a step splits added cost, the piece counts only for the weight that later steps use of it.
+  Say that a cure of 50.00 goes into 10 kg of ham and 10 of bone, and you then `cut 0.5 of bone:` for
+  marrow. The ham carries 47.62, and the marrow 2.38.
+- A part takes its share out of just the weight on hand that this step and later ones use, so the
+  last part takes all the cost that remains.
+- **If several steps made it, the earliest weight is used first.** The sheet can't say which lot you
+  really took. So a step whose only piece is a later lot, which no step reaches, is a spoiled batch.
+  To use a later lot, give it a name of its own.
+
+This is the report on examples/pig.txt. If there had been a spoiled batch with added cost, a line
+`Added cost shared by all:` would follow the additions.
 
 ```
 Bought 42.500 kg for 178.50
@@ -219,8 +227,7 @@ Cost:
 - Each product's shared cost is less than a cent from its exact share, by the rule under **Shared**
   above. A product with no weight costs nothing, and one with a price of 0 has only its own cost.
 - Every cent of added cost is either some product's own, or shared by all. It is shared by all only
-  if a step makes no weight but waste, or if the rest of a piece is discarded after a step added
-  cost to its meat.
+  if some step makes no weight that's sold or used.
 - A product's own cost is never more than the additions of the steps that its meat went through. If
   meat from one step reaches it by two routes, this limit counts that step twice.
 - Without additions, no product has an own cost, and just the purchase cost is shared.
@@ -237,10 +244,11 @@ Proved of single calculations, and of the command:
 - A weight or a sum of money is read exactly or refused, and is never rounded.
 - The cost of a weight at a price is rounded half up to the cent, and refused only if it's too
   large.
-- A part takes its share by weight of the piece's added cost, rounded half up to the cent. The rest
-  keeps what remains, unless it is waste.
-- When added cost is split among pieces, each takes its share by weight, to within a cent, and no
-  other piece gains any.
+- A part takes its share by weight of the piece's added cost, rounded half up to the cent, and the
+  rest keeps what remains. For a piece marked `discard`, that's out of the weight on hand that this
+  step and later ones use.
+- When a step splits added cost, each of its pieces takes its share, to within a cent, by the weight
+  of it that's sold or used, earliest weight first. Nothing else gains any.
 - No file makes reading, costing or laying out the sheet crash, unless memory runs out.
 - All that is read from the file is passed on to be costed. If a refusal comes back, the command
   prints no report and exits with 1. If a report comes back, exit code 0 means that it was all
@@ -255,8 +263,8 @@ Where the proofs stop, so that this is only tested:
   on its line, and that a valid *file* gets a report.
 - That reading, costing and layout are joined up rightly, so that each refusal comes back to the
   command as a refusal, and each report as a report.
-- That a step's added cost is split among the right pieces. So each product's exact own cost is only
-  tested, and so is the amount of "Added cost shared by all" when there is any.
+- That the steps' splits are put together rightly. So each product's exact own cost is only tested,
+  and so is the amount of "Added cost shared by all" when there is any.
 - Who gets the spare cents, and the order of the products and the waste.
 - The report's text: that each figure is in its place, the table's totals, the rounded sales values,
   costs per kg or lb and yields, the table of additions, and "Prices not used". So it is only tested

@@ -1,17 +1,17 @@
 // Works through a sheet from top to bottom, and says where it is wrong if it can't be costed.
 import ./amounts { Money, SignedMoney, SignedWeight, Weight }
 import ./costing { Costing }
-import ./cutting { Balance, Step, Stock }
+import ./cutting { Balance, Piece, Step, Stock }
 import ./ledger { Ledger }
 import ./sections { Problem }
-import ./sheet { Sheet, WrittenStep }
+import ./sheet { Sheet }
 
 // Where all that was bought or added went. There is a balance for each of the sheet's steps.
 pub data Account {
   costing: Costing,
   added_weight: Weight,
   added_cost: Money,
-  added_cost_shared: Money,  // The part of added_cost that had only waste, or nothing, to take it.
+  added_cost_shared: Money,  // The part of added_cost that went into spoiled batches.
   drip: Weight,
   unexplained: Weight,
   balances: List<Balance>,
@@ -110,10 +110,8 @@ spec fn added_cost(written: Sheet) -> SignedMoney {
   written.steps.sum(each_step => each_step.step.added_cost())
 }
 
-// Whether a piece is marked `discard`, and no step after the first `done` uses it.
-spec fn is_waste(written: Sheet, done: Int, name: Text) -> Bool {
+spec fn is_discarded(written: Sheet, name: Text) -> Bool {
   written.prices.get(name)?.fate == :discarded
-    and every later, next in written.steps { later < done or not next.step.draws_on(name) }
 }
 
 // All the weight of this name that is used by the steps after the first `done`.
@@ -126,12 +124,18 @@ spec fn weight_used(written: Sheet, done: Int, name: Text) -> SignedWeight {
   whole - cutting.rest_of(step.sources, name, whole) + weight_used(written, done + 1, name)
 }
 
+// How much of what's on hand of a piece after the first `done` steps is sold or used.
+spec fn weight_wanted(written: Sheet, done: Int, name: Text) -> SignedWeight {
+  whole = weight_left(written, done, name)
+  if is_discarded(written, name) { min(whole, weight_used(written, done, name)) } else { whole }
+}
+
 // How much of what a step makes of a piece is sold or used. The earliest weight is used first, so
 // later steps only reach it once they have used what was there already.
 spec fn weight_counted(written: Sheet, at: Int, name: Text) -> SignedWeight {
   step = written.steps.get(at)?.step else return 0
   made = cutting.weight_named(step.pieces, name)
-  if written.prices.get(name)?.fate != :discarded { return made }
+  if not is_discarded(written, name) { return made }
   earlier = cutting.rest_of(step.sources, name, weight_left(written, at, name))
   min(made, max(weight_used(written, at + 1, name) - earlier, 0))
 }
@@ -158,24 +162,10 @@ spec fn has_no_spoiled_step(written: Sheet) -> Bool {
   }
 }
 
-// Whether no step takes part of a piece that had something added, and leaves the rest as waste.
-spec fn has_no_costly_waste(written: Sheet) -> Bool {
-  every at, next in written.steps {
-    every source in next.step.sources {
-      whole = weight_left(written, at, source.name)
-      if source.taken_from(whole) < whole and is_waste(written, at + 1, source.name) {
-        added_upstream(written, at, source.name) == 0
-      }
-    }
-  }
-}
-
-// Whether added cost is only on meat that's there and isn't waste, and came from its own steps.
+// Whether added cost is only on meat that will be sold or used, and came from its own steps.
 spec fn is_ledger_after(written: Sheet, done: Int, costs: Ledger) -> Bool {
   (every name: Text {
-    if costs.own_cost(name) > 0 {
-      weight_left(written, done, name) > 0 and not is_waste(written, done, name)
-    }
+    if costs.own_cost(name) > 0 { weight_wanted(written, done, name) > 0 }
   }) and every name: Text { costs.own_cost(name) <= added_upstream(written, done, name) }
 }
 
@@ -394,7 +384,7 @@ pub fn settle(written: Sheet) -> Account {
     balances.push(balance)
   }
 
-  costs = follow_costs(written, balances)
+  costs = follow_costs(written, balances, stock)
   costed = costing.allocate(stock, written.prices, costs) catch refusal {
     fail explain_costing(refusal, written)
   }
@@ -411,7 +401,8 @@ pub fn settle(written: Sheet) -> Account {
 }
 
 // Passes the additions' cost down through the steps, whose weights are known to be right.
-fn follow_costs(written: Sheet, balances: [Balance]) -> Ledger {
+fn follow_costs(written: Sheet, balances: [Balance], stock: Stock) -> Ledger {
+  proved require is_stock_after(written, written.steps.size, stock)
   proved require balances.size == written.steps.size
   proved require every at, balance in balances {
     is_possible(written, at) and is_balance_of(written, at, balance)
@@ -422,24 +413,22 @@ fn follow_costs(written: Sheet, balances: [Balance]) -> Ledger {
   claim succeeds == ((written.purchase.cost + added_cost(written)).units <= Int.max_value())
   claim if succeeds { result.spent == written.purchase.cost + added_cost(written) }
   claim if succeeds { result.shared_cost >= written.purchase.cost }
-  claim if succeeds and has_no_spoiled_step(written) and has_no_costly_waste(written) {
-    result.shared_cost == written.purchase.cost
-  }
+  claim if succeeds and has_no_spoiled_step(written) { result.shared_cost == written.purchase.cost }
 
   claim if succeeds { is_ledger_after(written, written.steps.size, result) }
 
   var costs = Ledger(written.purchase.cost)
   if not written.has_additions() { return costs }
 
-  last_uses = find_last_uses(written.steps)
+  bases = find_bases(written, balances, stock)
   for at, next in written.steps {
     invariant costs.spent
       == written.purchase.cost + written.steps[..at].sum(each_step => each_step.step.added_cost())
 
-    // Added cost is only ever on meat that's still there, so at the end it is all on products.
+    // Added cost is only ever on meat that's wanted, so at the end it is all on products.
     invariant is_ledger_after(written, at, costs)
 
-    follow_step(edit costs, written, at, balances[at], last_uses) catch _ {
+    follow_step(edit costs, written, at, bases[at]) catch _ {
       fail Problem {
         line: next.line,
         message: "the cost of what was bought and added is too large to add up",
@@ -456,16 +445,106 @@ spec fn is_sound(step: Step) -> Bool {
     and cutting.are_distinct(step.sources)
 }
 
-fn follow_step(
-  edit costs: Ledger,
-  written: Sheet,
-  at: Size,
-  balance: Balance,
-  last_uses: Map<Text, Int>,
-) {
+// The weights by which a step moves added cost. They leave out all that ends up as waste.
+data Basis {
+  wholes: Map<Text, Weight>,  // What each of its parts is a share of.
+  takers: List<Piece>,
+}
+
+spec fn is_basis_of(written: Sheet, at: Int, basis: Basis) -> Bool {
+  step = written.steps.get(at)?.step else return false
+  (every source in step.sources {
+    source.part is none or basis.wholes.get(source.name) == weight_wanted(written, at, source.name)
+  })
+    and (every name: Text {
+      cutting.weight_named(basis.takers, name) == weight_counted(written, at, name)
+    })
+    and basis.takers.sum(piece => piece.weight) <= step.pieces.sum(piece => piece.weight)
+}
+
+// Whether `waste` has all that's on hand after the first `done` steps and will be thrown away.
+spec fn is_waste_after(written: Sheet, done: Int, waste: Map<Text, Weight>) -> Bool {
+  every name: Text {
+    (waste.get(name) else 0)
+      == weight_left(written, done, name) - weight_wanted(written, done, name)
+  }
+}
+
+// Returns each step's Basis. The earliest weight is used first, so the waste at the end is what was
+// made last, and this traces it back from there.
+fn find_bases(written: Sheet, balances: [Balance], stock: Stock) -> List<Basis> {
+  proved require is_stock_after(written, written.steps.size, stock)
+  proved require balances.size == written.steps.size
+  proved require every at, balance in balances { is_balance_of(written, at, balance) }
+  claim never panics
+  claim result.size == written.steps.size
+  claim every at, basis in result { is_basis_of(written, at, basis) }
+
+  var waste = stock.on_hand.filter((name, _) => written.prices.get(name)?.fate == :discarded)
+  var bases = List.filled(balances.size, Basis { wholes: Map(), takers: [] })
+  for at in reverse 0..balances.size {
+    invariant bases.size == balances.size and is_waste_after(written, at, waste)
+    invariant every later in at..bases.size { is_basis_of(written, later, bases[later]) }
+
+    bases[at] = find_basis(written, at, balances[at], edit waste)
+  }
+
+  bases
+}
+
+// Also takes what the step made out of `waste`, which leaves the waste that was on hand before it.
+fn find_basis(written: Sheet, at: Size, balance: Balance, edit waste: Map<Text, Weight>) -> Basis {
+  proved require at < written.steps.size and is_balance_of(written, at, balance)
+  proved require is_waste_after(written, at + 1, waste)
+  claim never panics
+  claim is_basis_of(written, at, result) and is_waste_after(written, at, waste)
+
+  step = written.steps[at].step
+  takers = take_out_waste(step.pieces, edit waste)
+  var wholes = Map<Text, Weight>()
+  for done, source in step.sources {
+    invariant every earlier in step.sources[..done] {
+      earlier.part is none or wholes.get(earlier.name) == weight_wanted(written, at, earlier.name)
+    }
+
+    if source.part is not none {
+      wholes[source.name] = balance.wholes[source.name] - (waste.get(source.name) else 0)
+    }
+  }
+
+  Basis { wholes, takers }
+}
+
+// Takes as much as it can off both the pieces and the waste of the same name, and returns the
+// pieces.
+fn take_out_waste(pieces: [Piece], edit waste: Map<Text, Weight>) -> List<Piece> {
+  claim never panics
+  claim result.sum(piece => piece.weight) <= pieces.sum(piece => piece.weight)
+  claim every name: Text {
+    made = cutting.weight_named(pieces, name)
+    wasted = (old waste).get(name) else 0
+    cutting.weight_named(result, name) == max(made - wasted, 0)
+      and (waste.get(name) else 0) == max(wasted - made, 0)
+  }
+
+  var kept = List<Piece>()
+  for piece in pieces {
+    var weight = piece.weight
+    if edit waste.get(piece.name) is some(unplaced) {
+      wasted = min(weight, unplaced)
+      weight -= wasted
+      unplaced -= wasted
+    }
+
+    kept.push(Piece { name: piece.name, weight })
+  }
+
+  kept
+}
+
+fn follow_step(edit costs: Ledger, written: Sheet, at: Size, basis: Basis) {
   proved require at < written.steps.size and is_sound(written.steps[at].step)
-  proved require is_possible(written, at) and is_balance_of(written, at, balance)
-  proved require are_last_uses(last_uses, written.steps)
+  proved require is_possible(written, at) and is_basis_of(written, at, basis)
   proved require is_ledger_after(written, at, costs)
   claim never panics
   claim succeeds
@@ -475,126 +554,55 @@ fn follow_step(
   }
 
   claim if succeeds { costs.shared_cost >= old costs.shared_cost }
-  claim if succeeds and has_no_spoiled_step(written) and has_no_costly_waste(written) {
-    costs.shared_cost == old costs.shared_cost
-  }
+  claim if succeeds and has_no_spoiled_step(written) { costs.shared_cost == old costs.shared_cost }
 
   claim if succeeds { is_ledger_after(written, at + 1, costs) }
 
-  // A rest that isn't waste or pooled keeps its cost less the part's share of what was on hand.
+  // Each piece gains its share by the weight that's sold or used, which is what the takers weigh.
+  spec sources = written.steps[at].step.sources
+  spec passed = written.steps[at].step.added_cost() + sources.sum(
+    source => ledger.cost_taken(source, (old costs).own_cost(source.name), basis.wholes)
+  )
   claim if succeeds {
-    every source in written.steps[at].step.sources {
+    every name: Text {
+      kept = ledger.cost_kept(sources, name, (old costs).own_cost(name), basis.wholes)
+      ledger.is_share_of(costs.own_cost(name) - kept, passed, basis.takers, name)
+    }
+  }
+
+  // A rest that isn't pooled keeps its cost less the part's share of what was to be sold or used.
+  claim if succeeds {
+    every source in sources {
       name = source.name
       carried = (old costs).own_cost(name)
-      if source.part is some(part)
-          and not written.steps[at].step.makes(name)
-          and not is_waste(written, at + 1, name) {
+      if source.part is some(part) and not written.steps[at].step.makes(name) {
         costs.own_cost(name)
-          == carried - amounts.rounded_share(carried, part, weight_left(written, at, name))
+          == carried - amounts.rounded_share(carried, part, weight_wanted(written, at, name))
       }
     }
   }
 
   step = written.steps[at].step
-  takers = find_takers(written, at, last_uses)
   prove step.sources.sum(
-    source => ledger.cost_taken(source, costs.own_cost(source.name), balance.wholes)
+    source => ledger.cost_taken(source, costs.own_cost(source.name), basis.wholes)
   ) <= step.sources.sum(source => added_upstream(written, at, source.name))
   prove every name: Text {
-    kept = ledger.cost_kept(step.sources, name, costs.own_cost(name), balance.wholes)
+    kept = ledger.cost_kept(step.sources, name, costs.own_cost(name), basis.wholes)
     0 <= kept <= costs.own_cost(name)
       and if kept > 0 {
         cutting.rest_of(step.sources, name, weight_left(written, at, name)) > 0
+          and weight_wanted(written, at + 1, name) > 0
       }
   }
 
-  spec before = costs
-  costs.apply(step, balance.wholes, takers)
+  costs.apply(step, basis.wholes, basis.takers)
   prove every name: Text {
-    if is_waste(written, at + 1, name) {
-      costs.own_cost(name)
-        == ledger.cost_kept(step.sources, name, before.own_cost(name), balance.wholes)
-    }
-  }
-
-  prove every name: Text {
-    if costs.own_cost(name) > 0 { weight_left(written, at + 1, name) > 0 }
+    if costs.own_cost(name) > 0 { weight_wanted(written, at + 1, name) > 0 }
   }
 
   prove every name: Text {
     costs.own_cost(name) <= added_upstream(written, at + 1, name)
   }
-
-  write_off_waste(edit costs, written, at, last_uses)
-}
-
-// The rest of a piece keeps some of its cost, but waste may carry none.
-fn write_off_waste(edit costs: Ledger, written: Sheet, at: Size, last_uses: Map<Text, Int>) {
-  proved require at < written.steps.size and are_last_uses(last_uses, written.steps)
-  spec sources = written.steps[at].step.sources
-  claim never panics
-  claim costs.spent == old costs.spent and costs.shared_cost >= old costs.shared_cost
-  claim if every source in sources {
-    not is_waste(written, at + 1, source.name) or (old costs).own_cost(source.name) == 0
-  } {
-    costs.shared_cost == old costs.shared_cost
-  }
-
-  claim every name: Text {
-    is_wasted = is_waste(written, at + 1, name)
-      and sources.any(source => source.name == name and source.part is not none)
-    costs.own_cost(name) == if is_wasted { 0 } else { (old costs).own_cost(name) }
-  }
-
-  for source in written.steps[at].step.sources {
-    if source.part is not none and is_waste_after(written, at, source.name, last_uses) {
-      costs.write_off(source.name)
-    }
-  }
-}
-
-fn is_waste_after(written: Sheet, at: Size, name: Text, last_uses: Map<Text, Int>) -> Bool {
-  proved require are_last_uses(last_uses, written.steps)
-  claim result == is_waste(written, at + 1, name)
-
-  written.prices.get(name)?.fate == :discarded
-    and not (last_uses.get(name) is some(user) and user > at)
-}
-
-// Returns the pieces of a step that aren't waste.
-fn find_takers(written: Sheet, at: Size, last_uses: Map<Text, Int>) -> List<cutting.Piece> {
-  proved require at < written.steps.size and are_last_uses(last_uses, written.steps)
-  spec pieces = written.steps[at].step.pieces
-  claim never panics
-  claim result == pieces.filter(piece => not is_waste(written, at + 1, piece.name))
-  claim result.sum(piece => piece.weight) <= pieces.sum(piece => piece.weight)
-  claim every name: Text {
-    cutting.weight_named(result, name)
-      == if is_waste(written, at + 1, name) { 0 } else { cutting.weight_named(pieces, name) }
-  }
-
-  written.steps[at].step.pieces.filter(
-    piece => not is_waste_after(written, at, piece.name, last_uses)
-  )
-}
-
-spec fn are_last_uses(last_uses: Map<Text, Int>, steps: [WrittenStep]) -> Bool {
-  (every name, at in last_uses { steps.get(at) is some(user) and user.step.draws_on(name) })
-    and every at, next in steps {
-      every source in next.step.sources { last_uses.get(source.name) is some(last) and last >= at }
-    }
-}
-
-// Returns the position of the last step that uses each source.
-fn find_last_uses(steps: [WrittenStep]) -> Map<Text, Int> {
-  claim are_last_uses(result, steps)
-
-  var last_uses = Map<Text, Int>()
-  for at, next in steps {
-    for source in next.step.sources { last_uses[source.name] = at }
-  }
-
-  last_uses
 }
 
 fn explain_step(refusal: cutting.Refusal, written: Sheet, at: Size) -> Text {
@@ -627,7 +635,7 @@ fn explain_step(refusal: cutting.Refusal, written: Sheet, at: Size) -> Text {
   }
 }
 
-fn describe_total(pieces: [cutting.Piece], unit: Str) -> Text {
+fn describe_total(pieces: [Piece], unit: Str) -> Text {
   var total: SignedWeight = 0
   for piece in pieces {
     total = total.checked_add(piece.weight) else return "too much to add up"

@@ -22,9 +22,9 @@ pub fn Ledger.new(purchase_cost: Money) -> Ledger {
 
 pub fn Ledger.own_cost(self, name: Str) -> Money { @own_costs.get(name) else 0 }
 
-// Passes the cost of a step's additions, and what its sources carry, to `takers`: those of its
-// pieces that aren't waste. If they weigh nothing, that cost is shared by all. `wholes` has the
-// weight of each piece that the step takes a part of.
+// Passes the cost of a step's additions, and what its sources carry, to `takers`: its pieces, less
+// any waste. If they weigh nothing, that cost is shared by all. `wholes` has the weight of each
+// piece that the step takes a part of, also less any waste.
 pub fn Ledger.apply(edit self, step: Step, wholes: Map<Text, Weight>, takers: [Piece]) {
   spec whole = takers.sum(piece => piece.weight)
   proved require whole.units <= Int.max_value()
@@ -54,17 +54,6 @@ pub fn Ledger.apply(edit self, step: Step, wholes: Map<Text, Weight>, takers: [P
   passing: Money = spent - @spent + collect(edit @own_costs, step.sources, wholes)
   @spent = spent
   if passing > 0 and not hand_out(edit @own_costs, passing, takers) { @shared_cost += passing }
-}
-
-// Has everything share the cost that a piece carries.
-pub fn Ledger.write_off(edit self, name: Text) {
-  claim never panics
-  claim @spent == old @spent and @shared_cost == old @shared_cost + (old self).own_cost(name)
-  claim every other: Text {
-    @own_cost(other) == if other == name { 0 } else { (old self).own_cost(other) }
-  }
-
-  @shared_cost += @own_costs.swap_remove(name) else 0
 }
 
 pub spec fn parts_fit(sources: [Source], wholes: Map<Text, Weight>) -> Bool {

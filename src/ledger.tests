@@ -81,10 +81,3 @@ test "the largest cost and weights that fit are divided exactly" {
   expect divide(92_233_720_368_547_758.07, 9_223_372_036_854_775.806, 9_223_372_036_854_775.807)
     == "92233720368547758.06 0.01"
 }
-
-test "cost that is written off is shared by all" {
-  var costs = Ledger(100)
-  costs.take_step(["carcass"], [4], [("fat", 1), ("leg", 3)])
-  costs.write_off("fat")
-  expect costs.shared_cost == 101 and costs.costs_of(["fat", "leg"]) == "0.00 3.00"
-}

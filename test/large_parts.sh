@@ -1,6 +1,6 @@
 #!/bin/sh
 # Costs a sheet with 200,000 parts. Each of 100,000 cuts takes 1 kg of a brined side, and one grind
-# then takes half of every scrap. The other halves are discarded, so their cost is shared by all.
+# then takes half of every scrap. The other halves are discarded, so they take none of the brine.
 set -eu
 
 awk -v n=100000 'BEGIN {
@@ -15,9 +15,9 @@ awk -v n=100000 'BEGIN {
 
 "$PROGRAM" sheet > out
 
-grep -Eq '^Total +90000.000 +[0-9.]+ +1010000.01 +90000.00 +1100000.01$' out
-grep -Eq '^mince +10000.000 +5.00 +50000.00 +[0-9.]+ +10000.00 ' out
-grep -Eq '^Added cost shared by all: 10000.00$' out
+grep -Eq '^Total +90000.000 +[0-9.]+ +1000000.01 +100000.00 +1100000.01$' out
+grep -Eq '^mince +10000.000 +5.00 +50000.00 +[0-9.]+ +11000.00 ' out
+test "$(grep -c 'shared by all' out)" = 0
 test "$(grep -Ec '^Waste: scrap [0-9]+ +0.100 ' out)" = 100000
 test "$(grep -c ' cut 1.000 of side$' out)" = 100000
 grep -Eq '^Total +100000.000 +100.0%$' out
