@@ -812,3 +812,40 @@ test "the earliest weight of a discarded piece is used first" with scenarios {
     """
   with_tool(() => { expect run_command("-", input) == CommandResult { stdout } })
 }
+
+test "a step on one line isn't taken for a price" with scenarios {
+  input = """
+    purchase:
+      unit = kg
+      weight = 100
+      cost = 400.00
+    cut carcass:
+      leg = 60
+      trim = 40
+    prices:
+      leg = 12
+      trim = 4
+      mince = 8
+    grind 8 of trim: mince = 8
+    """
+  message = `line 12: a heading needs a line of its own, so start a new line after ":"`
+  with_tool(() => { expect run_command("-", input) == refusal(1, message) })
+}
+
+test "a step on one line isn't taken for a piece" with scenarios {
+  input = """
+    purchase:
+      unit = kg
+      weight = 100
+      cost = 400.00
+    cut carcass:
+      leg = 60
+      loin = 40
+    Cut loin: chops = 38
+    prices:
+      leg = 12
+      chops = 14
+    """
+  message = `line 8: a heading needs a line of its own, so start a new line after ":"`
+  with_tool(() => { expect run_command("-", input) == refusal(1, message) })
+}
