@@ -202,3 +202,44 @@ test "mistakes in a part" {
     == "5: expected a weight such as 12.5, with up to 3 decimals, but found \"{unfit}\""
   expect problem_after_purchase("grind 8 of + fat:") == `5: expected a name after "of"`
 }
+
+const every_kind_of_line = """
+  purchase:
+  unit = kg
+  weight = 10
+  cost = 50
+  cut carcass:
+  + cure = 0 for 2
+  trim = 5
+  cut ham = 5
+  grind 2 of trim + cut ham:
+  mince 80:20 = 7
+  prices:
+  trim = discard
+  mince 80:20 = 8
+  """
+
+test "a heading with an entry on its line is refused, wherever it is" {
+  lines = every_kind_of_line.lines()
+  for heading in lines.filter(line => line.ends_with(":")) {
+    spaced = "\t\u{200b}{heading.replace(" ", "\u{a0}").replace(":", " :")}\t"
+    for entry in lines.filter(line => line.has('=')) {
+      for joined in ["{heading}{entry}", "{heading.upper_ascii()} {entry} # new", spaced + entry] {
+        for at in 0..=lines.size {
+          var typed = lines.map(line => Text(line))
+          typed.insert(at, joined)
+          expect problem_in(typed.join("\n"))
+            == "{at + 1}: a heading needs a line of its own, so start a new line after \":\""
+        }
+      }
+    }
+  }
+}
+
+test "a name may have a colon or begin with a heading's word, if it doesn't do both" {
+  name = each("mince 80:20", "cut ham", "grind", "cutlet 80:20", "cut-offs: lean", "first cut: rib")
+  written =
+    read("{purchase_lines}cut carcass:\n{name} = 2 # cut: thin\nprices: # x = 1\n{name} = 3")
+  expect written.steps[0].step.pieces == [Piece { name, weight: 2 }]
+  expect written.prices.keys() == [name]
+}
