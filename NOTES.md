@@ -75,6 +75,8 @@ None.
   unexplained, apart from its drip.
 - A name can't contain `+`, `=` or `#`. Names that differ only in case or spacing are the same, and
   are shown as first spelled. The purchase is always `carcass`.
+- In the rule that a heading needs a line of its own, a word ends at a space or a `:`. So
+  `cutlet 80:20` and `cut-offs: lean` are names, while `cut ham 80:20 = 4` is a mistake.
 - In a step, `drip` is always moisture and never a piece. A price for it is shown as not used.
 - Capitals follow Unicode's default rules, so the Turkish `KIYMA` and `kıyma` are different names.
   A soft hyphen or a zero-width joiner or non-joiner is part of a name, even where it can't be seen.

@@ -64,6 +64,8 @@ prices:
 - `prices:` gives each finished piece a price per kg or lb, or `discard` if it is waste.
 - Weights have up to three decimals and money up to two, with no sign, currency symbol or commas.
   Extra zeros after the point are allowed, so `1.200` is 1.20 and never twelve hundred.
+- A heading needs a line of its own. A line that begins with the word `cut`, `grind`, `purchase` or
+  `prices`, and has a `:` before its `=`, is a mistake. `mince 80:20` and `cut ham` are just names.
 - `#` starts a comment. Capitals and indentation don't matter.
 
 ## The report

@@ -15,6 +15,13 @@ pub fn split(text: Str) -> List<Section> {
     if content.is_empty() { continue }
 
     if content.cut('=') is (name, some(value)) {
+      if starts_with_heading(name) {
+        fail Problem {
+          line,
+          message: `a heading needs a line of its own, so start a new line after ":"`,
+        }
+      }
+
       edit section = sections.last()
         else fail Problem { line, message: `expected a heading first, such as "purchase:"` }
       if name.is_blank() { fail Problem { line, message: `expected a name before "="` } }
@@ -30,6 +37,12 @@ pub fn split(text: Str) -> List<Section> {
   }
 
   sections
+}
+
+// A colon isn't enough, since a name may have one, as "mince 80:20" does.
+fn starts_with_heading(text: Str) -> Bool {
+  (heading, some(_)) = text.cut(':') else return false
+  heading.cut(' ').0.lower_ascii() is "cut" | "grind" | "purchase" | "prices"
 }
 
 // `Str.lines` only knows LF and CR LF, so a comment would run on past any other line break.
