@@ -44,3 +44,25 @@ test "every line is read by itself, with its own number" (lines: List<TypedLine>
 
   expect split(text) == expected
 }
+
+// A zero-width space is ignored, so it doesn't keep a "#" apart from a digit.
+test "a # that is typed into a line starts a comment, unless it splits two digits" {
+  line = each("cost = 1234567890.50", "+ e250 = 0.15 at 19", "cut 12.5 of 109 rib:", "épaule 12=34")
+  unseen = each("", "\u{200b}")
+  later = each("", " # was 4#2")
+  chars = line.char_list()
+  for at in 0..=chars.size {
+    before = chars[..at].map(c => "{c}").join("")
+    typed = "prices:\n{before}{unseen}#{unseen}{line[before.size..]}{later}"
+    if 0 < at < chars.size and chars[at - 1].is_digit() and chars[at].is_digit() {
+      expect outcome(typed) == `2: "#" starts a comment, so it can't go between two digits`
+    } else {
+      expect outcome(typed) == outcome("prices:\n{before}")
+    }
+  }
+}
+
+fn outcome(text: Str) -> Text {
+  found = split(text) catch problem { return "{problem.line else 0}: {problem.message}" }
+  "{found}"
+}
