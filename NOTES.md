@@ -32,8 +32,9 @@ None.
 - A finished piece with no price is rejected unless it is marked `discard`.
 - A sheet on which nothing has any sales value is rejected, even if products have their own costs.
 - Money may have zeros after its second decimal, so `cost = 1.200` is 1.20.
-- `#` starts a comment even straight after a number, or before one. So `leg = 6#8` is read as 6, and
-  `#109 rib = 4` is skipped. The weight shows as unexplained.
+- `#` starts a comment even straight after a number, or before one, unless it's both. So `leg = 6#`
+  and `leg = 6 #8` are read as 6, and `#109 rib = 4` is skipped, but `leg = 6#8` is a mistake.
+- A digit is 0 to 9, in every rule.
 - An addition is `+ NAME = WEIGHT for COST` or `+ NAME = WEIGHT at PRICE`, anywhere in a step. `for`
   and `at` need a space on each side. The cost at a price is rounded half up to the cent.
 - An addition's name is only a label, even if it is `drip` or a piece's name. It is shown as typed,

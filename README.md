@@ -66,7 +66,9 @@ prices:
   Extra zeros after the point are allowed, so `1.200` is 1.20 and never twelve hundred.
 - A heading needs a line of its own. A line that begins with the word `cut`, `grind`, `purchase` or
   `prices`, and has a `:` before its `=`, is a mistake. `mince 80:20` and `cut ham` are just names.
-- `#` starts a comment. Capitals and indentation don't matter.
+- `#` starts a comment. If a line's first `#` has a digit directly on each side, as in `leg = 2#50`,
+  that's a mistake.
+- Capitals and indentation don't matter.
 
 ## The report
 

@@ -11,7 +11,7 @@ pub fn split(text: Str) -> List<Section> {
   var sections = List<Section>()
   for index, typed in lines(text) {
     line = index + 1
-    content = tidy(typed.cut('#').0)
+    content = content_of(line, typed)
     if content.is_empty() { continue }
 
     if content.cut('=') is (name, some(value)) {
@@ -53,14 +53,20 @@ fn lines(text: Str) -> List<Str> {
 // Unicode's mandatory line breaks. The range is LF, vertical tab, form feed and CR.
 fn is_line_break(c: Char) -> Bool { c is '\n'..='\r' | '\u{85}' | '\u{2028}' | '\u{2029}' }
 
-// Leaves one plain space between words and no invisible marks, so that neither tells names apart.
-fn tidy(text: Str) -> Text {
+// Drops any comment. Leaves one plain space between words and no invisible marks, so that neither
+// tells names apart.
+fn content_of(line: Int, typed: Str) -> Text {
   var visible = ""
-  for c in text.chars {
+  for c in typed.chars {
     if not is_invisible_mark(c) { visible.push_char(c) }
   }
 
-  unicode.words(visible).join(" ")
+  (content, comment) = visible.cut('#')
+  if content.bytes.last() is some('0'..='9') and comment?.get(0) is some('0'..='9') {
+    fail Problem { line, message: `"#" starts a comment, so it can't go between two digits` }
+  }
+
+  unicode.words(content).join(" ")
 }
 
 // These come in unseen when text is pasted or files are joined: a byte order mark, a zero-width
