@@ -5,6 +5,7 @@ const lamb_sheet: Str = embed "../examples/lamb.txt"
 const lamb_report: Str = embed "../test/lamb.out"
 const pig_sheet: Str = embed "../examples/pig.txt"
 const pig_report: Str = embed "../test/pig.out"
+const not_utf8 = "this line isn't UTF-8 text; save the file as UTF-8"
 
 fn with_tool(scene: fn()) {
   scenarios.run(main, autostart: false, files: [("lamb.txt", lamb_sheet)], scene)
@@ -30,7 +31,7 @@ test "a mistake in the sheet gets a message and no report" with scenarios {
     expect run_command("-", input: "") == refusal(1, `there is no "purchase:" section`)
 
     write_file("latin1.txt", [0xc9, 'p'])
-    expect run_command("latin1.txt") == refusal(1, "the file isn't UTF-8 text")
+    expect run_command("latin1.txt") == refusal(1, "line 1: {not_utf8}")
   })
 }
 
@@ -906,4 +907,14 @@ test "any other # starts a comment, and a name may have a colon or begin with cu
 
     """
   with_tool(() => { expect run_command("-", input) == CommandResult { stdout } })
+}
+
+test "a pound sign saved as Windows-1252 is refused on its line" with scenarios {
+  with_tool(() => {
+    var input = copy "purchase:\r\nunit = kg\r\nweight = 10\r\ncost = 50 # in ".bytes
+    input.push(0xa3)
+    input.extend("\r\nprices:\r\ncarcass = 6\r\n")
+    write_file("pounds.txt", input)
+    expect run_command("pounds.txt") == refusal(1, "line 4: {not_utf8}")
+  })
 }
