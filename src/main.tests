@@ -1,5 +1,6 @@
 // These tests run the real main on a simulated machine.
 import server/scenarios { CommandResult, run_command, start_command, write_file }
+import ./endings { Ending }
 
 const lamb_sheet: Str = embed "../examples/lamb.txt"
 const lamb_report: Str = embed "../test/lamb.out"
@@ -917,4 +918,26 @@ test "a pound sign saved as Windows-1252 is refused on its line" with scenarios 
     write_file("pounds.txt", input)
     expect run_command("pounds.txt") == refusal(1, "line 4: {not_utf8}")
   })
+}
+
+// No byte above 0x7f is valid alone. `after` is any bytes, so it may have more that aren't valid.
+type HighByte = u8 where it > 0x7f
+
+test "the line of the first invalid byte is given" (
+  endings: List<Ending>,
+  invalid: HighByte,
+  after: List<u8>?,
+) {
+  // A blank line has a space, since a CR and then an empty line with an LF would be one CR LF.
+  line = each(" ", "# £5")
+  above = endings.map(ending => "{line}{ending.text}").join("")
+  var input = copy "{each("", "\u{feff}")}{above}{each("", "épaule = 2 # \u{fffd}")}".bytes
+  input.push(invalid)
+  if after is some(bytes) { input.extend(concat([" ", bytes])) }
+  _ = cost_carcass(input) catch problem {
+    expect problem == Problem { line: endings.size + 1, message: not_utf8 }
+    return
+  }
+
+  panic("it was costed")
 }

@@ -1,16 +1,5 @@
 // Types lines in the ways that editors and pasting do, and expects to get back the lines one sees.
-
-// These are all of Unicode's mandatory line breaks.
-table Ending          | text: Str {
-  lf                  | "\n"
-  cr_lf               | "\r\n"
-  cr                  | "\r"
-  vertical_tab        | "\u{b}"
-  form_feed           | "\u{c}"
-  next_line           | "\u{85}"
-  line_separator      | "\u{2028}"
-  paragraph_separator | "\u{2029}"
-}
+import ./endings { Ending }
 
 table Comment  | text: Str {
   absent       | ""
