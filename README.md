@@ -69,6 +69,8 @@ prices:
 - `#` starts a comment. If a line's first `#` has a digit directly on each side, as in `leg = 2#50`,
   that's a mistake.
 - Capitals and indentation don't matter.
+- Save the sheet as UTF-8. Otherwise it's refused, with the line of the first byte that isn't valid,
+  even if that's in a comment.
 
 ## The report
 

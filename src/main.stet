@@ -21,8 +21,7 @@ fn cost_carcass(input: [u8]) -> Text {
   // Whatever the file holds, there is a report or a message.
   claim never panics
 
-  text = input.utf8() else fail Problem { line: none, message: "the file isn't UTF-8 text" }
-  written = sheet.read(text)
+  written = sheet.read(sections.decode(input))
   report.render(written, account.settle(written))
 }
 

@@ -7,6 +7,16 @@ pub data Problem { line: Int?, message: Text }
 pub data Entry { line: Int, name: Text, value: Text }
 pub data Section { line: Int, heading: Text, entries: List<Entry> = [] }
 
+pub fn decode(input: [u8]) -> Str {
+  if input.find_invalid_utf8() is some(at) {
+    // The invalid byte is kept, so that its line counts even if it's the first thing there.
+    line = lines(input[..at + 1].utf8_lossy()).size
+    fail Problem { line, message: "this line isn't UTF-8 text; save the file as UTF-8" }
+  }
+
+  input.utf8() else never
+}
+
 pub fn split(text: Str) -> List<Section> {
   var sections = List<Section>()
   for index, typed in lines(text) {
