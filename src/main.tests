@@ -941,3 +941,23 @@ test "the line of the first invalid byte is given" (
 
   panic("it was costed")
 }
+
+test "a part with its unit is refused, with help" with scenarios {
+  input = """
+    purchase:
+      unit = kg
+      weight = 100
+      cost = 400.00
+    cut carcass:
+      leg = 60
+      fat = 40
+    grind 8 kg OF fat:
+      dripping = 8
+    prices:
+      leg = 12
+      fat = 1
+      dripping = 4
+    """
+  message = `line 8: there is no piece called "8 kg OF fat" above this line; write a part as in "8 of fat", with no unit`
+  with_tool(() => { expect run_command("-", input) == refusal(1, message) })
+}
