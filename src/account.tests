@@ -167,3 +167,32 @@ test "a discarded piece may be used again and again, at the largest weight" {
   last = "cut 2 of fat:\nlard = 1\nprices:\nlard = 1\nfat = discard"
   expect own_costs("{first}{again.repeat(3)}{last}") == "lard 2.00"
 }
+
+const part_help = `; write a part as in "8 of fat", with no unit`
+
+test "every near miss of a part is refused, with help" {
+  number = each("8", "0.5", "8,5", "1/2", "1.2.3", "-8", "about 8")
+  unit = each("", "kg", "lb ", " kg ", " Pounds ", " lbs. ", "% ")
+  source = "{number}{unit}{each("of", "OF", "Of", "oF")} {each("fat", "eye of round")}"
+  expect problem_in("cut carcass:\nfat = 5\neye of round = 4\ntrim = 1\ngrind trim + {source}:")
+    == "9: there is no piece called \"{source}\" above this line{part_help}"
+}
+
+test "an unknown source gets that help only if it has a digit before an of and a space" {
+  (source, help) = each(
+    ("eye of round", ""),
+    ("109 rib", ""),
+    ("8 offal", ""),
+    ("8 kg of", ""),
+    ("leg of 2 lambs", ""),
+    ("leg of 2 OF lamb", part_help),
+    ("8,5 of fat", part_help),
+  )
+  expect problem_in("cut {source}:")
+    == "5: there is no piece called \"{source}\" above this line{help}"
+}
+
+test "a piece that is named like a near miss of a part is treated like any other" {
+  twice = "cut carcass:\n2 legs of lamb = 10\ncut 2 legs of lamb:\ncut 2 legs of lamb:"
+  expect problem_in(twice) == `8: "2 legs of lamb" was already used up on line 7`
+}
