@@ -43,6 +43,8 @@ None.
 - A source that begins with a number and the word `of` is a part: `WEIGHT of NAME`. A number here is
   digits with at most one point, and `of` needs a space before it and before the name. So `8of fat`
   and `1/2 of loin` are names, while `8 of` and `1.0005 of fat` are mistakes.
+- If there is no piece called by a source's name, and that name has a digit somewhere before an `of`
+  and a space, the message says how to write a part. `8 of fta` is a part already, so it doesn't.
 - A piece may be called `2 of hearts`, but a step can only use it by weight: `3 of 2 of hearts`.
 - A part of 0, or of more than is on hand, is a mistake on the step's line. A step names each piece
   only once, whole or in part, and takes its parts before its own pieces are on hand.

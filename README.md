@@ -116,6 +116,8 @@ grind trim + 8 of fat:
   drip = 0.2
 ```
 
+- Write the weight with no unit, and a space before `of`. `8 kg of fat`, `8of fat` and `8,5 of fat`
+  are taken for names, and if there's no such piece, the message says how to write a part.
 - The step's pieces and drip are checked against just what it takes. The table of steps counts that
   as `Source`, and shows the step as `grind trim + 8.000 of fat`.
 - The rest stays on hand under its name, and pools with any more of it, even from the same step. A

@@ -616,7 +616,13 @@ fn explain_step(refusal: cutting.Refusal, written: Sheet, at: Size) -> Text {
       if written.steps[..at].last_where(earlier => earlier.step.draws_on(name)) is some(user) {
         "\"{name}\" was already used up on line {user.line}"
       } else {
-        "there is no piece called \"{name}\" above this line"
+        help = if looks_like_part(name) {
+          `; write a part as in "8 of fat", with no unit`
+        } else {
+          ""
+        }
+
+        "there is no piece called \"{name}\" above this line{help}"
       }
     }
     :named_twice(name) => "\"{name}\" is named twice as a source"
@@ -633,6 +639,11 @@ fn explain_step(refusal: cutting.Refusal, written: Sheet, at: Size) -> Text {
       "the drip is {step.drip} {unit}, but the pieces leave only {missing} {unit} of their {supply}"
     }
   }
+}
+
+fn looks_like_part(name: Str) -> Bool {
+  first_digit = name.bytes.find_where(byte => byte.is_digit()) else return false
+  name.bytes[first_digit..].lower_ascii().contains("of ")
 }
 
 fn describe_total(pieces: [Piece], unit: Str) -> Text {
