@@ -57,7 +57,8 @@ None.
   weight. Spare cents go to those that lost most, and in a tie to the first listed in the step. A
   name listed twice is one piece, at its first place. Drip, unexplained weight and waste take none.
 - When a step splits added cost, a piece marked `discard` counts only for the weight that later
-  steps use of it. If several steps made it, the earliest weight is used first. What's left is waste.
+  steps use of it. If several steps made it, the earliest weight is used first. What's left is
+  waste.
 - The shared cost is the purchase cost, plus the added cost of any spoiled batch, which is a step
   that makes no weight that's sold or used. That includes the added cost that its sources carry.
 - Any addition, even `0 for 0`, gives the report its lines and columns for additions.

@@ -167,10 +167,15 @@ A product's cost then has two parts:
   that makes no weight that's sold or used. Products share it by sales value less own cost, or 0
   where that's negative. If that gives 0 for every product, they share it by plain sales value.
 
+**On a sheet that loses money, a product whose own cost nears its sales value leaves the shared cost
+to the others.** It may then seem to break even, while a cheap by-product such as bone is charged
+for most of the carcass. The report gives no warning, so compare the total cost with the total sales
+value.
+
 Weight that you throw away takes no added cost. So for a piece marked `discard`:
 - When a step splits added cost, the piece counts only for the weight that later steps use of it.
-  Say that a cure of 50.00 goes into 10 kg of ham and 10 of bone, and you then `cut 0.5 of bone:` for
-  marrow. The ham carries 47.62, and the marrow 2.38.
+  Say that a cure of 50.00 goes into 10 kg of ham and 10 of bone, and you then `cut 0.5 of bone:`
+  for marrow. The ham carries 47.62, and the marrow 2.38.
 - A part takes its share out of just the weight on hand that this step and later ones use, so the
   last part takes all the cost that remains.
 - **If several steps made it, the earliest weight is used first.** The sheet can't say which lot you
@@ -283,9 +288,10 @@ Where the proofs stop, so that this is only tested:
 The tests compare the whole report, or the message and its line, with a separate model on generated
 sheets, each with and without additions and parts. Those have up to five names in several spellings,
 pieces without a price, wrong steps, and sections in different orders. Other tests mix every kind of
-line break, and put invisible marks at every place in a sheet. Badly written lines are tested by
-examples and by damaging valid sheets. Scripts cost sheets of 100,000 cuts: plain, with additions
-and with parts.
+line break, also above a byte that isn't UTF-8. They put invisible marks, and a heading with an
+entry on its line, at every place in a sheet, and a `#` at every place in a line. Other badly
+written lines are tested by examples and by damaging valid sheets. Scripts cost sheets of 100,000
+cuts: plain, with additions and with parts.
 
 Checked at run time: if the total sales value or a cost per kg or lb is too large for 64-bit
 arithmetic, the sheet is refused with a message even though it was costed. So is a step whose drip

@@ -81,3 +81,7 @@ The first two buy 100 kg for 400.00.
    from the loin. If it fits there is no warning, and missing weight shows on the wrong step.
 10. **One character in an older encoding refuses the sheet, with no line.** A `£` saved as
     Windows-1252, even in a comment, gets only "the file isn't UTF-8 text".
+
+## What the owner decided
+Questions 1, 2, 4, 6 and 10 were faults, and are fixed. Questions 3, 5, 7, 8 and 9 stay as they are,
+and README.md warns of 7.
