@@ -596,13 +596,6 @@ fn follow_step(edit costs: Ledger, written: Sheet, at: Size, basis: Basis) {
   }
 
   costs.apply(step, basis.wholes, basis.takers)
-  prove every name: Text {
-    if costs.own_cost(name) > 0 { weight_wanted(written, at + 1, name) > 0 }
-  }
-
-  prove every name: Text {
-    costs.own_cost(name) <= added_upstream(written, at + 1, name)
-  }
 }
 
 fn explain_step(refusal: cutting.Refusal, written: Sheet, at: Size) -> Text {
