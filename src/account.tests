@@ -1,15 +1,9 @@
+import ./helpers { problem_of, purchase }
+
 // Settles a purchase of 10 lb for 50.00. The lines given start at line 5.
-fn settle_lines(lines: Str) -> Account {
-  settle(sheet.read("purchase:\nunit = lb\nweight = 10\ncost = 50\n{lines}"))
-}
+fn settle_lines(lines: Str) -> Account { settle(sheet.read(purchase(unit: "lb") + lines)) }
 
-fn problem_in(lines: Str) -> Text {
-  _ = settle_lines(lines) catch problem {
-    return if problem.line is some(line) { "{line}: {problem.message}" } else { problem.message }
-  }
-
-  "no problem"
-}
+fn problem_in(lines: Str) -> Text { problem_of(() => settle_lines(lines)) }
 
 test "a section that was divided isn't sold, even if it has a price" {
   account = settle_lines("""

@@ -1,26 +1,22 @@
+import ./helpers { step }
+
 // Cuts a carcass into these pieces, and lists their prices in the same order.
 fn cost_pieces(
   pieces: [(Str, Weight, Fate)],
   cost: Money,
   own_costs: [(Str, Money)] = [],
 ) -> Costing {
-  var stock = Stock(1000), prices = Map<Text, Listing>(), made = List<Piece>()
+  var stock = Stock(1000), prices = Map<Text, Listing>(), made = List<(Str, Weight)>()
   for line, (name, weight, fate) in pieces {
     prices[name] = Listing { line, fate }
-    made.insert(0, Piece { name, weight })  // The order of cutting shouldn't matter.
+    made.insert(0, (name, weight))  // The order of cutting shouldn't matter.
   }
 
-  _ = stock.apply(cutting.Step { sources: [cutting.Source { name: "carcass" }], pieces: made })
+  _ = stock.apply(step(["carcass"], made))
   var spending = Ledger(cost)
   for (name, own_cost) in own_costs {
-    addition = cutting.Addition { line: 1, label: "labour", weight: 0, cost: own_cost }
-    step = cutting.Step {
-      sources: [cutting.Source { name }],
-      additions: [addition],
-      pieces: made.filter(piece => piece.name == name),
-    }
-
-    spending.apply(step, Map(), step.pieces)
+    work = step([name], [(name, stock.weight_of(name))], added_costs: [own_cost])
+    spending.apply(work, Map(), work.pieces)
   }
 
   allocate(stock, prices, spending)

@@ -1,7 +1,4 @@
-fn step(names: [Str], pieces: [(Str, Weight)], drip: Weight = 0) -> Step {
-  sources = names.map(name => Source { name })
-  Step { sources, pieces: pieces.map(((name, weight)) => Piece { name, weight }), drip }
-}
+import ./helpers { step }
 
 // A carcass of 100, cut into a loin of 60, a leg of 30 and 10 of trim.
 fn broken_down() -> Stock {
@@ -61,69 +58,60 @@ test "pieces too heavy to add up are refused like any others" {
   )
 }
 
-fn Step.adding(take self, weights: [Weight]) -> Step {
-  Step {
-    ..self,
-    additions: weights.map(weight => Addition { line: 1, label: "rusk", weight, cost: 0 }),
-  }
-}
-
 test "additions count beside the sources, and aren't left on hand" {
   var stock = broken_down()
-  expect stock.apply(step(["trim"], [("sausages", 12)], drip: 0.25).adding([1, 0, 2]))
+  expect stock.apply(step(["trim"], [("sausages", 12)], drip: 0.25, added_weights: [1, 0, 2]))
     == Balance { sources: 10, added: 3, pieces: 12, drip: 0.25, unexplained: 0.75 }
   expect stock.added == 3 and stock.on_hand.keys().sorted() == ["leg", "loin", "sausages"]
 }
 
 test "pieces and drip may equal their source and additions, but not outweigh them" {
   var stock = broken_down()
-  expect stock.apply(step(["leg"], [("ham", 32.001)]).adding([2])) fails :pieces_too_heavy(32)
-  expect stock.apply(step(["leg"], [("ham", 31)], drip: 1.001).adding([2])) fails :drip_too_heavy(1)
-  expect stock.apply(step(["leg"], [("ham", 31)], drip: 1).adding([2])).unexplained == 0
+  too_much_ham = step(["leg"], [("ham", 32.001)], added_weights: [2])
+  expect stock.apply(too_much_ham) fails :pieces_too_heavy(32)
+  too_much_drip = step(["leg"], [("ham", 31)], drip: 1.001, added_weights: [2])
+  expect stock.apply(too_much_drip) fails :drip_too_heavy(1)
+  expect stock.apply(step(["leg"], [("ham", 31)], drip: 1, added_weights: [2])).unexplained == 0
   expect stock.added == 2
 }
 
 test "the weight that was bought and added has to fit, even if it was lost on the way" {
   var stock = Stock(9_223_372_036_854_775.805)
-  _ = stock.apply(step(["carcass"], [("a", 1)]).adding([0.001]))
-  expect stock.apply(step(["a"], []).adding([0.001, 0.001])) fails :additions_too_heavy
-  expect stock.apply(step(["a"], []).adding([0.001])).unexplained == 1.001
-}
-
-// Adds a part to the step's sources.
-fn Step.taking(take self, part: Part, name: Str) -> Step {
-  Step { ..self, sources: @sources + [Source { name, part }] }
+  _ = stock.apply(step(["carcass"], [("a", 1)], added_weights: [0.001]))
+  expect stock.apply(step(["a"], [], added_weights: [0.001, 0.001])) fails :additions_too_heavy
+  expect stock.apply(step(["a"], [], added_weights: [0.001])).unexplained == 1.001
 }
 
 test "a step uses just its part, and the rest pools with any more" {
   var stock = broken_down()
   wholes = Map<Text, Weight>.of_pairs([("leg", 30)])
-  expect stock.apply(step(["trim"], [("mince", 16), ("leg", 1)], drip: 0.25).taking(8, "leg"))
+  expect stock.apply(step(["trim"], [("mince", 16), ("leg", 1)], drip: 0.25, parts: [(8, "leg")]))
     == Balance { sources: 18, pieces: 17, drip: 0.25, unexplained: 0.75, wholes }
   expect stock.on_hand == Map<Text, Weight>.of_pairs([("loin", 60), ("leg", 23), ("mince", 16)])
 }
 
 test "pieces and drip are checked against the part" {
   var stock = broken_down()
-  expect stock.apply(step([], [("a", 8.001)]).taking(8, "leg")) fails :pieces_too_heavy(8)
-  expect stock.apply(step([], [("a", 7)], drip: 1.001).taking(8, "leg")) fails :drip_too_heavy(1)
+  expect stock.apply(step([], [("a", 8.001)], parts: [(8, "leg")])) fails :pieces_too_heavy(8)
+  too_much_drip = step([], [("a", 7)], drip: 1.001, parts: [(8, "leg")])
+  expect stock.apply(too_much_drip) fails :drip_too_heavy(1)
 }
 
 test "a part may be all that there is, which leaves nothing, but not more" {
   var stock = broken_down()
-  _ = stock.apply(step([], []).taking(9.999, "trim"))
-  expect stock.apply(step([], [("trim", 0.002)]).taking(0.002, "trim")) fails :part_too_heavy(
+  _ = stock.apply(step([], [], parts: [(9.999, "trim")]))
+  expect stock.apply(step([], [("trim", 0.002)], parts: [(0.002, "trim")])) fails :part_too_heavy(
     "trim",
     0.002,
     0.001,
   )
-  _ = stock.apply(step([], []).taking(0.001, "trim"))
+  _ = stock.apply(step([], [], parts: [(0.001, "trim")]))
   expect not stock.on_hand.has("trim")
 }
 
 test "a step names a piece only once, whole or in part" {
   var stock = broken_down()
   part: Part = each(3, 30)
-  expect stock.apply(step(["trim"], []).taking(part, "trim")) fails :named_twice("trim")
-  expect stock.apply(step([], []).taking(2, "trim").taking(part, "trim")) fails :named_twice("trim")
+  expect stock.apply(step(["trim"], [], parts: [(part, "trim")])) fails :named_twice("trim")
+  expect stock.apply(step([], [], parts: [(2, "trim"), (part, "trim")])) fails :named_twice("trim")
 }

@@ -1,12 +1,9 @@
+import ./helpers { step }
+
 // Takes a step with additions of these costs, in which no piece is waste.
 fn Ledger.take_step(edit self, names: [Str], costs: [Money], pieces: [(Str, Weight)]) {
-  step = Step {
-    sources: names.map(name => Source { name }),
-    additions: costs.map(cost => cutting.Addition { line: 1, label: "rusk", weight: 0, cost }),
-    pieces: pieces.map(((name, weight)) => Piece { name, weight }),
-  }
-
-  @apply(step, Map(), step.pieces)
+  next = step(names, pieces, added_costs: costs)
+  @apply(next, Map(), next.pieces)
 }
 
 fn Ledger.costs_of(self, names: [Str]) -> Text { names.map(name => "{@own_cost(name)}").join(" ") }
@@ -60,12 +57,8 @@ test "the purchase and all additions have to fit" {
 fn divide(cost: Money, part: cutting.Part, whole: Weight) -> Text {
   var costs = Ledger(0)
   costs.take_step(["carcass"], [cost], [("rest", whole)])
-  step = Step {
-    sources: [Source { name: "rest", part }],
-    pieces: [Piece { name: "part", weight: part }],
-  }
-
-  costs.apply(step, Map.of_pairs([("rest", whole)]), step.pieces)
+  next = step([], [("part", part)], parts: [(part, "rest")])
+  costs.apply(next, Map.of_pairs([("rest", whole)]), next.pieces)
   costs.costs_of(["part", "rest"])
 }
 

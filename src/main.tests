@@ -1,6 +1,6 @@
 // These tests run the real main on a simulated machine.
 import server/scenarios { CommandResult, run_command, start_command, write_file }
-import ./endings { Ending }
+import ./helpers { Ending }
 
 const lamb_sheet: Str = embed "../examples/lamb.txt"
 const lamb_report: Str = embed "../test/lamb.out"

@@ -1,5 +1,7 @@
+import ./helpers { purchase }
+
 fn report_of(weight: Str, cost: Str, lines: Str) -> Text {
-  written = sheet.read("purchase:\nunit = lb\nweight = {weight}\ncost = {cost}\n{lines}")
+  written = sheet.read(purchase(weight, "lb", cost) + lines)
   render(written, account.settle(written))
 }
 

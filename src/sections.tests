@@ -1,5 +1,5 @@
 // Types lines in the ways that editors and pasting do, and expects to get back the lines one sees.
-import ./endings { Ending }
+import ./helpers { Ending, problem_of }
 
 table Comment  | text: Str {
   absent       | ""
@@ -44,14 +44,13 @@ test "a # that is typed into a line starts a comment, unless it splits two digit
     before = chars[..at].map(c => "{c}").join("")
     typed = "prices:\n{before}{unseen}#{unseen}{line[before.size..]}{later}"
     if 0 < at < chars.size and chars[at - 1].is_digit() and chars[at].is_digit() {
-      expect outcome(typed) == `2: "#" starts a comment, so it can't go between two digits`
+      expect problem_of(() => split(typed))
+        == `2: "#" starts a comment, so it can't go between two digits`
     } else {
-      expect outcome(typed) == outcome("prices:\n{before}")
+      cut_short = "prices:\n{before}"
+      problem = problem_of(() => split(cut_short))
+      expect problem_of(() => split(typed)) == problem
+      if problem == "no problem" { expect split(typed) == split(cut_short) }
     }
   }
-}
-
-fn outcome(text: Str) -> Text {
-  found = split(text) catch problem { return "{problem.line else 0}: {problem.message}" }
-  "{found}"
 }

@@ -1,15 +1,9 @@
-const purchase_lines = "purchase:\nunit = kg\nweight = 10\ncost = 50\n"
+import ./helpers { problem_of, purchase }
 
-fn problem_in(text: Str) -> Text {
-  _ = read(text) catch problem {
-    return if problem.line is some(line) { "{line}: {problem.message}" } else { problem.message }
-  }
-
-  "no problem"
-}
+fn problem_in(text: Str) -> Text { problem_of(() => read(text)) }
 
 // The text starts on line 5.
-fn problem_after_purchase(text: Str) -> Text { problem_in("{purchase_lines}{text}") }
+fn problem_after_purchase(text: Str) -> Text { problem_in("{purchase()}{text}") }
 
 fn whole(names: [Str]) -> List<Source> { names.map(name => Source { name }) }
 
@@ -55,11 +49,9 @@ test "there is one purchase, with one unit, weight and cost" {
   expect problem_after_purchase("loin = 6")
     == `5: expected "unit", "weight" or "cost", but found "loin"`
   expect problem_in("purchase:\nunit = kg\nweight = 1") == "1: the purchase has no cost"
-  expect problem_in(purchase_lines.replace("kg", "st"))
-    == `2: expected "kg" or "lb", but found "st"`
-  expect problem_in(purchase_lines.replace("10", "0"))
-    == `3: expected a weight above 0, but found "0"`
-  expect problem_in(purchase_lines.replace("50", "$50"))
+  expect problem_in(purchase(unit: "st")) == `2: expected "kg" or "lb", but found "st"`
+  expect problem_in(purchase(weight: "0")) == `3: expected a weight above 0, but found "0"`
+  expect problem_in(purchase(cost: "$50"))
     == `4: expected a cost such as 944.88, with up to 2 decimals, but found "$50"`
 }
 
@@ -99,17 +91,17 @@ test "a name can't contain a plus or an equals sign" {
 
 test "only drip itself is drip" {
   name = each("dripping", "drip tray", "beef drip")
-  expect read("{purchase_lines}cut carcass:\n{name} = 2").steps[0].step
+  expect read("{purchase()}cut carcass:\n{name} = 2").steps[0].step
     == Step { sources: whole(["carcass"]), pieces: [Piece { name, weight: 2 }] }
 }
 
 test "a comment runs from the first # to the end of its line" {
-  expect read("{purchase_lines}cut carcass: # lot #4\n# rib = 1 # sold\nloin = 2").steps[0].step
+  expect read("{purchase()}cut carcass: # lot #4\n# rib = 1 # sold\nloin = 2").steps[0].step
     == Step { sources: whole(["carcass"]), pieces: [Piece { name: "loin", weight: 2 }] }
 }
 
 fn additions_in(lines: Str) -> List<Addition> {
-  read("{purchase_lines}grind carcass:\n{lines}").steps[0].step.additions
+  read("{purchase()}grind carcass:\n{lines}").steps[0].step.additions
 }
 
 test "an addition has a whole cost or a price, in any capitals and spacing" {
@@ -131,8 +123,7 @@ test "the cost at a price is rounded half up" {
 }
 
 test "an addition's name is only a label" {
-  step =
-    read("{purchase_lines}cut carcass:\n+ FAT = 1 for 1\n+ drip = 2 for 1\nfat = 3").steps[0].step
+  step = read("{purchase()}cut carcass:\n+ FAT = 1 for 1\n+ drip = 2 for 1\nfat = 3").steps[0].step
   expect step.additions.map(addition => addition.label) == ["FAT", "drip"]
   expect step.pieces == [Piece { name: "fat", weight: 3 }] and step.drip == 0
 }
@@ -164,7 +155,7 @@ test "an addition outside a step is refused" {
 }
 
 fn sources_in(heading: Str) -> List<Source> {
-  read("{purchase_lines}prices:\nFat = 1\ngrind {heading}:").steps[0].step.sources
+  read("{purchase()}prices:\nFat = 1\ngrind {heading}:").steps[0].step.sources
 }
 
 test "a source may be a part, in any capitals and spacing" {
@@ -238,8 +229,7 @@ test "a heading with an entry on its line is refused, wherever it is" {
 
 test "a name may have a colon or begin with a heading's word, if it doesn't do both" {
   name = each("mince 80:20", "cut ham", "grind", "cutlet 80:20", "cut-offs: lean", "first cut: rib")
-  written =
-    read("{purchase_lines}cut carcass:\n{name} = 2 # cut: thin\nprices: # x = 1\n{name} = 3")
+  written = read("{purchase()}cut carcass:\n{name} = 2 # cut: thin\nprices: # x = 1\n{name} = 3")
   expect written.steps[0].step.pieces == [Piece { name, weight: 2 }]
   expect written.prices.keys() == [name]
 }
