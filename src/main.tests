@@ -1,6 +1,6 @@
 // These tests run the real main on a simulated machine.
 import server/scenarios { CommandResult, run_command, start_command, write_file }
-import ./helpers { Ending }
+import ./helpers { Ending, purchase }
 
 const lamb_sheet: Str = embed "../examples/lamb.txt"
 const lamb_report: Str = embed "../test/lamb.out"
@@ -14,6 +14,16 @@ fn with_tool(scene: fn()) {
 
 fn refusal(exit_code: u8, message: Str) -> CommandResult {
   CommandResult { exit_code, stderr: "carcass-cost: {message}\n" }
+}
+
+// Gives the tool this sheet on standard input, and expects it to print just this report.
+fn expect_report(input: [u8], stdout: Str) {
+  with_tool(() => { expect run_command("-", input) == CommandResult { stdout } })
+}
+
+// Gives the tool this sheet on standard input, and expects just this message and an exit code of 1.
+fn expect_mistake(input: [u8], message: Str) {
+  with_tool(() => { expect run_command("-", input) == refusal(1, message) })
 }
 
 test "the example is costed from a file or from standard input" with scenarios {
@@ -123,11 +133,7 @@ test "half a pig is made into bacon and sausages" with scenarios {
 }
 
 test "added cost is pooled, and a tie goes to the first piece in the step" with scenarios {
-  input = """
-    purchase:
-      unit = lb
-      weight = 30
-      cost = 90.00
+  input = purchase(weight: "30", unit: "lb", cost: "90.00") + """
     cut carcass:
       steak = 10
       fat = 5
@@ -150,7 +156,7 @@ test "added cost is pooled, and a tie goes to the first piece in the step" with 
       fat = discard
       bone = discard
     """
-  stdout = """
+  expect_report(input, """
     Bought 30.000 lb for 90.00
     Added 2.500 lb for 12.60
 
@@ -177,16 +183,11 @@ test "added cost is pooled, and a tie goes to the first piece in the step" with 
       12  0.000  10.02  Labour
       18  2.500   2.58  FAT
 
-    """
-  with_tool(() => { expect run_command("-", input) == CommandResult { stdout } })
+    """)
 }
 
 test "the added cost of a spoiled batch is shared by all" with scenarios {
-  input = """
-    purchase:
-      unit = kg
-      weight = 10
-      cost = 60.00
+  input = purchase(weight: "10", cost: "60.00") + """
     cut carcass:
       leg = 4
       chops = 2
@@ -205,7 +206,7 @@ test "the added cost of a spoiled batch is shared by all" with scenarios {
       mix = 7.00
       spoiled = discard
     """
-  stdout = """
+  expect_report(input, """
     Bought 10.000 kg for 60.00
     Added 0.200 kg for 5.00
 
@@ -235,16 +236,11 @@ test "the added cost of a spoiled batch is shared by all" with scenarios {
 
     Prices not used: mix
 
-    """
-  with_tool(() => { expect run_command("-", input) == CommandResult { stdout } })
+    """)
 }
 
 test "a product keeps its own cost, even above its sales value" with scenarios {
-  input = """
-    purchase:
-      unit = kg
-      weight = 10
-      cost = 50.00
+  input = purchase() + """
     cut carcass:
       leg = 6
       offal = 4
@@ -257,7 +253,7 @@ test "a product keeps its own cost, even above its sales value" with scenarios {
       pate = 9.00
       samples = 0
     """
-  stdout = """
+  expect_report(input, """
     Bought 10.000 kg for 50.00
     Added 0.000 kg for 40.00
 
@@ -280,16 +276,11 @@ test "a product keeps its own cost, even above its sales value" with scenarios {
     Line     kg   Cost  Addition
        9  0.000  40.00  jars
 
-    """
-  with_tool(() => { expect run_command("-", input) == CommandResult { stdout } })
+    """)
 }
 
 test "plain sales value is used if own cost outweighs every product's" with scenarios {
-  input = """
-    purchase:
-      unit = kg
-      weight = 4
-      cost = 10.00
+  input = purchase(weight: "4", cost: "10.00") + """
     grind carcass:
       + jars = 0 for 100.00
       pate = 3
@@ -298,7 +289,7 @@ test "plain sales value is used if own cost outweighs every product's" with scen
       pate = 10.00
       rillettes = 20.00
     """
-  stdout = """
+  expect_report(input, """
     Bought 4.000 kg for 10.00
     Added 0.000 kg for 100.00
 
@@ -319,16 +310,11 @@ test "plain sales value is used if own cost outweighs every product's" with scen
     Line     kg    Cost  Addition
        6  0.000  100.00  jars
 
-    """
-  with_tool(() => { expect run_command("-", input) == CommandResult { stdout } })
+    """)
 }
 
 test "pieces and drip can't outweigh their source and additions" with scenarios {
-  input = """
-    purchase:
-      unit = kg
-      weight = 10
-      cost = 50.00
+  input = purchase() + """
     grind carcass:
       + rusk = 1 for 2.00
       sausages = 10.901
@@ -336,17 +322,14 @@ test "pieces and drip can't outweigh their source and additions" with scenarios 
     prices:
       sausages = 10.00
     """
-  message =
-    "line 5: the drip is 0.100 kg, but the pieces leave only 0.099 kg of their source and additions"
-  with_tool(() => { expect run_command("-", input) == refusal(1, message) })
+  expect_mistake(
+    input,
+    "line 5: the drip is 0.100 kg, but the pieces leave only 0.099 kg of their source and additions",
+  )
 }
 
 test "an addition can't be a source" with scenarios {
-  input = """
-    purchase:
-      unit = kg
-      weight = 10
-      cost = 50.00
+  input = purchase() + """
     cut carcass:
       + rusk = 1 for 2.00
       trim = 11
@@ -355,32 +338,22 @@ test "an addition can't be a source" with scenarios {
     prices:
       sausages = 10.00
     """
-  message = `line 8: there is no piece called "rusk" above this line`
-  with_tool(() => { expect run_command("-", input) == refusal(1, message) })
+  expect_mistake(input, `line 8: there is no piece called "rusk" above this line`)
 }
 
 test "an addition needs a cost" with scenarios {
-  input = """
-    purchase:
-      unit = kg
-      weight = 10
-      cost = 50.00
+  input = purchase() + """
     grind carcass:
       + water = 1
       sausages = 11
     prices:
       sausages = 10.00
     """
-  message = `line 6: expected "WEIGHT for COST" or "WEIGHT at PRICE", but found "1"`
-  with_tool(() => { expect run_command("-", input) == refusal(1, message) })
+  expect_mistake(input, `line 6: expected "WEIGHT for COST" or "WEIGHT at PRICE", but found "1"`)
 }
 
 test "ground beef takes some of the fat, and the rest is discarded" with scenarios {
-  input = """
-    purchase:
-      unit = lb
-      weight = 100
-      cost = 400.00
+  input = purchase(weight: "100", unit: "lb", cost: "400.00") + """
     cut carcass:
       steaks = 30
       trim = 40
@@ -395,7 +368,7 @@ test "ground beef takes some of the fat, and the rest is discarded" with scenari
       fat = discard
       bone = discard
     """
-  stdout = """
+  expect_report(input, """
     Bought 100.000 lb for 400.00
 
     Product          lb  Price/lb  Sales value    Cost  Cost/lb
@@ -415,16 +388,11 @@ test "ground beef takes some of the fat, and the rest is discarded" with scenari
        5  100.000  100.000  0.000        0.000  cut carcass
       10   48.000   47.500  0.200        0.300  grind trim + 8.000 of fat
 
-    """
-  with_tool(() => { expect run_command("-", input) == CommandResult { stdout } })
+    """)
 }
 
 test "meat is held back from a batch of sausages" with scenarios {
-  input = """
-    purchase:
-      unit = kg
-      weight = 20
-      cost = 90.00
+  input = purchase(weight: "20", cost: "90.00") + """
     cut carcass:
       chops = 12.8
       trim = 7.2
@@ -436,7 +404,7 @@ test "meat is held back from a batch of sausages" with scenarios {
       sausages = 11.00
       trim = 8.00
     """
-  stdout = """
+  expect_report(input, """
     Bought 20.000 kg for 90.00
     Added 0.800 kg for 1.88
 
@@ -459,16 +427,11 @@ test "meat is held back from a batch of sausages" with scenarios {
     Line     kg  Cost  Addition
        9  0.800  1.88  rusk
 
-    """
-  with_tool(() => { expect run_command("-", input) == CommandResult { stdout } })
+    """)
 }
 
 test "a part takes its share of added cost, rounded half up" with scenarios {
-  input = """
-    purchase:
-      unit = kg
-      weight = 10
-      cost = 50.00
+  input = purchase() + """
     cut carcass:
       + cure = 0.2 for 4.02
       green bacon = 8
@@ -481,7 +444,7 @@ test "a part takes its share of added cost, rounded half up" with scenarios {
       green bacon = 14.00
       smoked bacon = 18.00
     """
-  stdout = """
+  expect_report(input, """
     Bought 10.000 kg for 50.00
     Added 0.200 kg for 7.02
 
@@ -504,16 +467,11 @@ test "a part takes its share of added cost, rounded half up" with scenarios {
        6  0.200  4.02  cure
       10  0.000  3.00  smoking
 
-    """
-  with_tool(() => { expect run_command("-", input) == CommandResult { stdout } })
+    """)
 }
 
 test "a rest is used later, or pools with more from the same step" with scenarios {
-  input = """
-    purchase:
-      unit = lb
-      weight = 30
-      cost = 150.00
+  input = purchase(weight: "30", unit: "lb", cost: "150.00") + """
     cut carcass:
       Eye of Round = 6
       109 rib = 20
@@ -533,7 +491,7 @@ test "a rest is used later, or pools with more from the same step" with scenario
       ground beef = 6.00
       trim = 3.00
     """
-  stdout = """
+  expect_report(input, """
     Bought 30.000 lb for 150.00
 
     Product            lb  Price/lb  Sales value    Cost  Cost/lb
@@ -555,16 +513,11 @@ test "a rest is used later, or pools with more from the same step" with scenario
       12  23.500  23.500  0.000        0.000  cut 3.500 of Eye of Round + 109 rib
       15   5.000   4.900  0.000        0.100  grind 5.000 of trim
 
-    """
-  with_tool(() => { expect run_command("-", input) == CommandResult { stdout } })
+    """)
 }
 
 test "a part can't be more than is on hand" with scenarios {
-  input = """
-    purchase:
-      unit = kg
-      weight = 10
-      cost = 50.00
+  input = purchase() + """
     cut carcass:
       trim = 10
     grind 6 of trim:
@@ -576,16 +529,11 @@ test "a part can't be more than is on hand" with scenarios {
       burgers = 11.00
       trim = 5.00
     """
-  message = `line 9: the step takes 4.001 kg of "trim", but there is only 4.000 kg`
-  with_tool(() => { expect run_command("-", input) == refusal(1, message) })
+  expect_mistake(input, `line 9: the step takes 4.001 kg of "trim", but there is only 4.000 kg`)
 }
 
 test "pieces can't outweigh their part" with scenarios {
-  input = """
-    purchase:
-      unit = kg
-      weight = 10
-      cost = 50.00
+  input = purchase() + """
     cut carcass:
       trim = 10
     grind 6 of trim:
@@ -594,16 +542,11 @@ test "pieces can't outweigh their part" with scenarios {
       mince = 9.00
       trim = 5.00
     """
-  message = "line 7: the pieces weigh 6.001 kg, but their source is only 6.000 kg"
-  with_tool(() => { expect run_command("-", input) == refusal(1, message) })
+  expect_mistake(input, "line 7: the pieces weigh 6.001 kg, but their source is only 6.000 kg")
 }
 
 test "a step can't take two parts of one piece" with scenarios {
-  input = """
-    purchase:
-      unit = kg
-      weight = 10
-      cost = 50.00
+  input = purchase() + """
     cut carcass:
       trim = 10
     grind 2 of trim + 3 of trim:
@@ -612,16 +555,11 @@ test "a step can't take two parts of one piece" with scenarios {
       mince = 9.00
       trim = 5.00
     """
-  message = `line 7: "trim" is named twice as a source`
-  with_tool(() => { expect run_command("-", input) == refusal(1, message) })
+  expect_mistake(input, `line 7: "trim" is named twice as a source`)
 }
 
 test "a part can't be 0" with scenarios {
-  input = """
-    purchase:
-      unit = kg
-      weight = 10
-      cost = 50.00
+  input = purchase() + """
     cut carcass:
       trim = 8
       fat = 2
@@ -631,16 +569,11 @@ test "a part can't be 0" with scenarios {
       mince = 9.00
       fat = 1.00
     """
-  message = `line 8: expected a weight above 0, but found "0"`
-  with_tool(() => { expect run_command("-", input) == refusal(1, message) })
+  expect_mistake(input, `line 8: expected a weight above 0, but found "0"`)
 }
 
 test "using a little of a discarded piece doesn't charge other meat for its cure" with scenarios {
-  input = """
-    purchase:
-      unit = kg
-      weight = 100
-      cost = 400.00
+  input = purchase(weight: "100", cost: "400.00") + """
     cut carcass:
       steak = 80
       shoulder = 20
@@ -656,7 +589,7 @@ test "using a little of a discarded piece doesn't charge other meat for its cure
       marrow = 5
       bone = discard
     """
-  stdout = """
+  expect_report(input, """
     Bought 100.000 kg for 400.00
     Added 0.000 kg for 50.00
 
@@ -681,17 +614,12 @@ test "using a little of a discarded piece doesn't charge other meat for its cure
     Line     kg   Cost  Addition
        9  0.000  50.00  cure
 
-    """
-  with_tool(() => { expect run_command("-", input) == CommandResult { stdout } })
+    """)
 }
 
 test "parts of a discarded piece share its added cost out of the weight that is used"
     with scenarios {
-  input = """
-    purchase:
-      unit = kg
-      weight = 40
-      cost = 160.00
+  input = purchase(weight: "40", cost: "160.00") + """
     cut carcass:
       chops = 12
       belly = 9
@@ -717,7 +645,7 @@ test "parts of a discarded piece share its added cost out of the weight that is 
       pate = 13.00
       fat = discard
     """
-  stdout = """
+  expect_report(input, """
     Bought 40.000 kg for 160.00
     Added 0.000 kg for 28.00
 
@@ -747,16 +675,11 @@ test "parts of a discarded piece share its added cost out of the weight that is 
       11  0.000  18.00  cure
       15  0.000  10.00  brine
 
-    """
-  with_tool(() => { expect run_command("-", input) == CommandResult { stdout } })
+    """)
 }
 
 test "the earliest weight of a discarded piece is used first" with scenarios {
-  input = """
-    purchase:
-      unit = kg
-      weight = 30
-      cost = 120.00
+  input = purchase(weight: "30", cost: "120.00") + """
     cut carcass:
       chops = 10
       belly = 8
@@ -780,7 +703,7 @@ test "the earliest weight of a discarded piece is used first" with scenarios {
       dog bones = 2.00
       bone = discard
     """
-  stdout = """
+  expect_report(input, """
     Bought 30.000 kg for 120.00
     Added 0.000 kg for 12.00
 
@@ -811,16 +734,11 @@ test "the earliest weight of a discarded piece is used first" with scenarios {
 
     Added cost shared by all: 3.00
 
-    """
-  with_tool(() => { expect run_command("-", input) == CommandResult { stdout } })
+    """)
 }
 
 test "a step on one line isn't taken for a price" with scenarios {
-  input = """
-    purchase:
-      unit = kg
-      weight = 100
-      cost = 400.00
+  input = purchase(weight: "100", cost: "400.00") + """
     cut carcass:
       leg = 60
       trim = 40
@@ -830,16 +748,11 @@ test "a step on one line isn't taken for a price" with scenarios {
       mince = 8
     grind 8 of trim: mince = 8
     """
-  message = `line 12: a heading needs a line of its own, so start a new line after ":"`
-  with_tool(() => { expect run_command("-", input) == refusal(1, message) })
+  expect_mistake(input, `line 12: a heading needs a line of its own, so start a new line after ":"`)
 }
 
 test "a step on one line isn't taken for a piece" with scenarios {
-  input = """
-    purchase:
-      unit = kg
-      weight = 100
-      cost = 400.00
+  input = purchase(weight: "100", cost: "400.00") + """
     cut carcass:
       leg = 60
       loin = 40
@@ -848,16 +761,11 @@ test "a step on one line isn't taken for a piece" with scenarios {
       leg = 12
       chops = 14
     """
-  message = `line 8: a heading needs a line of its own, so start a new line after ":"`
-  with_tool(() => { expect run_command("-", input) == refusal(1, message) })
+  expect_mistake(input, `line 8: a heading needs a line of its own, so start a new line after ":"`)
 }
 
 test "a # doesn't cut a price short" with scenarios {
-  input = """
-    purchase:
-      unit = kg
-      weight = 100
-      cost = 400.00
+  input = purchase(weight: "100", cost: "400.00") + """
     cut carcass:
       leg = 60
       loin = 40
@@ -865,16 +773,11 @@ test "a # doesn't cut a price short" with scenarios {
       leg = 2#50
       loin = 10
     """
-  message = `line 9: "#" starts a comment, so it can't go between two digits`
-  with_tool(() => { expect run_command("-", input) == refusal(1, message) })
+  expect_mistake(input, `line 9: "#" starts a comment, so it can't go between two digits`)
 }
 
 test "any other # starts a comment, and a name may have a colon or begin with cut" with scenarios {
-  input = """
-    purchase:
-      unit = lb
-      weight = 20
-      cost = 90.00
+  input = purchase(weight: "20", unit: "lb", cost: "90.00") + """
     cut carcass:
       leg = 6#
       cut ham = 6 #8
@@ -887,7 +790,7 @@ test "any other # starts a comment, and a name may have a colon or begin with cu
       cut ham = 15
       mince 80:20 = 7.50
     """
-  stdout = """
+  expect_report(input, """
     Bought 20.000 lb for 90.00
 
     Product          lb  Price/lb  Sales value   Cost  Cost/lb
@@ -906,8 +809,7 @@ test "any other # starts a comment, and a name may have a colon or begin with cu
        5  20.000  16.000  0.000        4.000  cut carcass
       10   4.000   4.000  0.000        0.000  grind trim
 
-    """
-  with_tool(() => { expect run_command("-", input) == CommandResult { stdout } })
+    """)
 }
 
 test "a pound sign saved as Windows-1252 is refused on its line" with scenarios {
@@ -943,11 +845,7 @@ test "the line of the first invalid byte is given" (
 }
 
 test "a part with its unit is refused, with help" with scenarios {
-  input = """
-    purchase:
-      unit = kg
-      weight = 100
-      cost = 400.00
+  input = purchase(weight: "100", cost: "400.00") + """
     cut carcass:
       leg = 60
       fat = 40
@@ -958,6 +856,8 @@ test "a part with its unit is refused, with help" with scenarios {
       fat = 1
       dripping = 4
     """
-  message = `line 8: there is no piece called "8 kg OF fat" above this line; write a part as in "8 of fat", with no unit`
-  with_tool(() => { expect run_command("-", input) == refusal(1, message) })
+  expect_mistake(
+    input,
+    `line 8: there is no piece called "8 kg OF fat" above this line; write a part as in "8 of fat", with no unit`,
+  )
 }
