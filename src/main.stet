@@ -17,7 +17,7 @@ data Options {
 
 Options is cli.Cli { file as "FILE" }
 
-fn cost_carcass(input: [u8]) -> Text {
+pub fn cost_carcass(input: [u8]) -> Text {
   // Whatever the file holds, there is a report or a message.
   claim never panics
 
