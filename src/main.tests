@@ -7,8 +7,8 @@ pub const lamb_report: Str = embed "../test/lamb.out"
 const pig_sheet: Str = embed "../examples/pig.txt"
 const pig_report: Str = embed "../test/pig.out"
 
-pub fn with_tool(scene: fn()) {
-  scenarios.run(main, autostart: false, files: [("lamb.txt", lamb_sheet)], scene)
+pub fn with_tool(files: [(Str, [u8])] = [], scene: fn()) {
+  scenarios.run(main, autostart: false, files: files, scene)
 }
 
 pub fn refusal(exit_code: u8, message: Str) -> CommandResult {
@@ -26,7 +26,7 @@ pub fn expect_mistake(input: [u8], message: Str) {
 }
 
 test "the example is costed from a file or from standard input" with scenarios {
-  with_tool(() => {
+  with_tool([("lamb.txt", lamb_sheet)], () => {
     expect run_command("lamb.txt") == CommandResult { stdout: lamb_report }
     expect run_command("-", input: lamb_sheet) == CommandResult { stdout: lamb_report }
   })
@@ -42,13 +42,14 @@ test "half a pig is made into bacon and sausages" with scenarios {
 test "the command line" with scenarios {
   with_tool(() => {
     expect run_command("x") == refusal(2, `"x": no such file or folder`)
+    expect run_command("lamb.txt") == refusal(2, `"lamb.txt": no such file or folder`)
     expect run_command("").exit_code == 2
     expect run_command("--help").stdout.contains("usage")
   })
 }
 
 test "a reader that goes away ends the tool with 141" with scenarios {
-  with_tool(() => {
+  with_tool([("lamb.txt", lamb_sheet)], () => {
     process = start_command("lamb.txt")
     process.close_output()
     expect process.wait_for_exit(1m) == 141

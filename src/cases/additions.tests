@@ -222,3 +222,50 @@ test "an addition needs a cost" with scenarios {
     """
   expect_mistake(input, `line 6: expected "WEIGHT for COST" or "WEIGHT at PRICE", but found "1"`)
 }
+
+test "an addition of nothing still gets its lines and columns" with scenarios {
+  input = purchase() + """
+    cut carcass:
+      + water = 0 for 0
+      leg = 6
+      loin = 4
+    prices:
+      leg = 10.00
+      loin = 10.00
+    """
+  expect_report(input, """
+    Bought 10.000 kg for 50.00
+    Added 0.000 kg for 0.00
+
+    Product      kg  Price/kg  Sales value  Shared   Own   Cost  Cost/kg
+    leg       6.000     10.00        60.00   30.00  0.00  30.00     5.00
+    loin      4.000     10.00        40.00   20.00  0.00  20.00     5.00
+    Total    10.000                 100.00   50.00  0.00  50.00
+
+    Weight           kg   Yield
+    Products     10.000  100.0%
+    Drip          0.000    0.0%
+    Unexplained   0.000    0.0%
+    Total        10.000  100.0%
+
+    Line  Source  Added  Pieces   Drip  Unexplained  Step
+       5  10.000  0.000  10.000  0.000        0.000  cut carcass
+
+    Line     kg  Cost  Addition
+       6  0.000  0.00  water
+
+    """)
+}
+
+test "own cost doesn't make up for having nothing to sell" with scenarios {
+  input = purchase() + """
+    cut carcass:
+      + jars = 0 for 5.00
+      samples = 6
+      bone = 4
+    prices:
+      samples = 0
+      bone = discard
+    """
+  expect_mistake(input, "nothing has any sales value, so nothing can carry the cost")
+}

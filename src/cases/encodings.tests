@@ -18,6 +18,25 @@ test "a comment that ends with a CR doesn't swallow the next line" with scenario
   expect_report(lamb_sheet.replace("\n", "\r"), lamb_report)
 }
 
+test "a byte order mark, CR LF and capitals change nothing" with scenarios {
+  input = "\u{feff}PURCHASE:\r\n  Cost = 100.500\r\n  Weight = 40\r\n  Unit = LB\r\n"
+    + "Prices:\r\n  Carcass = 4.25\r\n"
+  expect_report(input, """
+    Bought 40.000 lb for 100.50
+
+    Product      lb  Price/lb  Sales value    Cost  Cost/lb
+    carcass  40.000      4.25       170.00  100.50     2.51
+    Total    40.000                 170.00  100.50
+
+    Weight           lb   Yield
+    Products     40.000  100.0%
+    Drip          0.000    0.0%
+    Unexplained   0.000    0.0%
+    Total        40.000  100.0%
+
+    """)
+}
+
 test "a sheet can be joined to a price list that starts with a byte order mark" with scenarios {
   expect_report(lamb_sheet.replace("prices:", "\u{feff}prices:"), lamb_report)
 }
