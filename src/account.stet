@@ -3,6 +3,7 @@ import ./amounts { Money, SignedMoney, SignedWeight, Weight }
 import ./costing { Costing }
 import ./cutting { Balance, Piece, Step, Stock }
 import ./ledger { Ledger }
+import ./refusals
 import ./sections { Problem }
 import ./sheet { Sheet }
 
@@ -376,7 +377,7 @@ pub fn settle(written: Sheet) -> Account {
       == source_weight(written, at, next.step)
     balance = stock.apply(next.step) catch refusal {
       prove not is_possible(written, at)
-      fail Problem { line: next.line, message: explain_step(refusal, written, at) }
+      fail Problem { line: next.line, message: refusals.explain_step(refusal, written, at) }
     }
 
     prove is_possible(written, at)
@@ -386,7 +387,7 @@ pub fn settle(written: Sheet) -> Account {
 
   costs = follow_costs(written, balances, stock)
   costed = costing.allocate(stock, written.prices, costs) catch refusal {
-    fail explain_costing(refusal, written)
+    fail refusals.explain_costing(refusal, written)
   }
 
   Account {
@@ -429,10 +430,7 @@ fn follow_costs(written: Sheet, balances: [Balance], stock: Stock) -> Ledger {
     invariant is_ledger_after(written, at, costs)
 
     follow_step(edit costs, written, at, bases[at]) catch _ {
-      fail Problem {
-        line: next.line,
-        message: "the cost of what was bought and added is too large to add up",
-      }
+      fail Problem { line: next.line, message: refusals.too_costly }
     }
   }
 
@@ -596,70 +594,4 @@ fn follow_step(edit costs: Ledger, written: Sheet, at: Size, basis: Basis) {
   }
 
   costs.apply(step, basis.wholes, basis.takers)
-}
-
-fn explain_step(refusal: cutting.Refusal, written: Sheet, at: Size) -> Text {
-  proved require at < written.steps.size
-
-  unit = written.purchase.unit.name
-  step = written.steps[at].step
-  has_additions = not step.additions.is_empty()
-  match refusal {
-    :not_on_hand(name) => {
-      if written.steps[..at].last_where(earlier => earlier.step.draws_on(name)) is some(user) {
-        "\"{name}\" was already used up on line {user.line}"
-      } else {
-        help = if looks_like_part(name) {
-          `; write a part as in "8 of fat", with no unit`
-        } else {
-          ""
-        }
-
-        "there is no piece called \"{name}\" above this line{help}"
-      }
-    }
-    :named_twice(name) => "\"{name}\" is named twice as a source"
-    :part_too_heavy(name, part, on_hand) => {
-      "the step takes {part} {unit} of \"{name}\", but there is only {on_hand} {unit}"
-    }
-    :additions_too_heavy => "the weight that was bought and added is too large to add up"
-    :pieces_too_heavy(available) => {
-      supply = if has_additions { "source and additions are" } else { "source is" }
-      "the pieces weigh {describe_total(step.pieces, unit)}, but their {supply} only {available} {unit}"
-    }
-    :drip_too_heavy(missing) => {
-      supply = if has_additions { "source and additions" } else { "source" }
-      "the drip is {step.drip} {unit}, but the pieces leave only {missing} {unit} of their {supply}"
-    }
-  }
-}
-
-fn looks_like_part(name: Str) -> Bool {
-  first_digit = name.bytes.find_where(byte => byte.is_digit()) else return false
-  name.bytes[first_digit..].lower_ascii().contains("of ")
-}
-
-fn describe_total(pieces: [Piece], unit: Str) -> Text {
-  var total: SignedWeight = 0
-  for piece in pieces {
-    total = total.checked_add(piece.weight) else return "too much to add up"
-  }
-
-  "{total} {unit}"
-}
-
-fn explain_costing(refusal: costing.Refusal, written: Sheet) -> Problem {
-  match refusal {
-    :no_price(name) => Problem {
-      line: written.steps.last_where(
-        maker => maker.step.pieces.any(piece => piece.name == name)
-      )?.line,
-      message: "\"{name}\" is left after cutting, so it needs a price or \"discard\" under \"prices:\"",
-    }
-    :no_sales_value => Problem {
-      line: none,
-      message: "nothing has any sales value, so nothing can carry the cost",
-    }
-    :too_large => Problem { line: none, message: "a sales value is too large to work out" }
-  }
 }

@@ -123,6 +123,13 @@ fn read_source(line: Int, typed: Str, edit names: Names) -> Source {
   Source { name: names.spelling_of(name), part }
 }
 
+// Whether a source that `read_source` took for a name may have been meant as a part, as
+// "8 kg of fat" or "8of fat" would be.
+pub fn looks_like_part(name: Str) -> Bool {
+  first_digit = name.bytes.find_where(byte => byte.is_digit()) else return false
+  name.bytes[first_digit..].lower_ascii().contains("of ")
+}
+
 // Returns none if the entry isn't an addition.
 fn addition_label(entry: Entry) -> Str? { entry.name.strip_prefix("+")?.trim() }
 
