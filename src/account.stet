@@ -1,5 +1,5 @@
 // Works through a sheet from top to bottom, and says where it is wrong if it can't be costed.
-import ./added_costs
+import ./added_costs { Weighing }
 import ./amounts { Money, SignedWeight, Weight }
 import ./costing { Costing }
 import ./cutting { Balance, Stock }
@@ -29,21 +29,17 @@ pub spec fn Account.weight(self) -> SignedWeight {
     + @unexplained
 }
 
-pub spec fn is_balance_of(written: Sheet, at: Int, balance: Balance) -> Bool {
+spec fn is_balance_of(written: Sheet, at: Int, balance: Balance) -> Bool {
   step = written.steps.get(at)?.step else return false
   balance.sources == source_weight(written, at, step)
     and balance.added == step.added_weight()
     and balance.pieces == step.pieces.sum(piece => piece.weight)
     and balance.drip == step.drip
     and balance.unexplained == balance.sources + balance.added - balance.pieces - balance.drip
-    and every source in step.sources {
-      source.part is none
-        or balance.wholes.get(source.name) == weight_left(written, at, source.name)
-    }
 }
 
 // Whether a Stock holds just what the first `done` steps leave.
-pub spec fn is_stock_after(written: Sheet, done: Int, stock: Stock) -> Bool {
+spec fn is_stock_after(written: Sheet, done: Int, stock: Stock) -> Bool {
   stock.purchased == written.purchase.weight
     and stock.purchased + stock.added == weight_in(written, done)
     and (every name: Text { stock.on_hand.has(name) == is_left(written, done, name) })
@@ -195,15 +191,21 @@ pub fn settle(written: Sheet) -> Account {
   }
 
   var stock = Stock(written.purchase.weight), balances = List<Balance>()
+  var weighings = List<Weighing>()
   for at, next in written.steps {
-    invariant balances.size == at
+    invariant balances.size == at and weighings.size == at
     invariant is_stock_after(written, at, stock)
     invariant every earlier in 0..at { is_possible(written, earlier) }
     invariant every earlier in 0..at { added_costs.can_add_up_pieces(written.steps[earlier].step) }
     invariant every earlier, balance in balances { is_balance_of(written, earlier, balance) }
+    invariant every earlier, weighing in weighings {
+      added_costs.is_weighing_of(written, earlier, weighing)
+    }
+
     invariant stock.drip == written.steps[..at].sum(each_step => each_step.step.drip)
     invariant stock.unexplained == balances.sum(balance => balance.unexplained)
 
+    weighings.push(added_costs.weigh_before(next.step, stock))
     prove next.step.sources.sum(source => source.taken_from(stock.weight_of(source.name)))
       == source_weight(written, at, next.step)
     balance = stock.apply(next.step) catch refusal {
@@ -216,7 +218,7 @@ pub fn settle(written: Sheet) -> Account {
     balances.push(balance)
   }
 
-  costs = added_costs.follow(written, balances, stock)
+  costs = added_costs.follow(written, weighings, stock)
   costed = costing.allocate(stock, written.prices, costs) catch refusal {
     fail refusals.explain_costing(refusal, written)
   }

@@ -1,9 +1,8 @@
 // Follows the additions' cost down through a whole sheet. It finds the weight that is waste, which
 // takes no added cost, and has the Ledger move the cost by the weight that remains.
-import ./account
 import ./amounts { Weight }
-import ./cutting { Balance, Piece, Step, Stock }
-import ./ledger { Ledger }
+import ./cutting { Piece, Step, Stock }
+import ./ledger { Basis, Ledger }
 import ./meaning {
   added_cost, added_upstream, has_no_spoiled_step, is_possible, weight_counted, weight_left,
   weight_wanted,
@@ -12,16 +11,22 @@ import ./refusals
 import ./sections { Problem }
 import ./sheet { Sheet }
 
-// The weights by which a step moves added cost. They leave out all that ends up as waste.
-data Basis {
-  wholes: Map<Text, Weight>,  // What each of its parts is a share of.
-  takers: List<Piece>,
-}
+// What was on hand just before a step, waste included, of each piece that it takes a part of. It
+// has to be noted then, though how much of it is waste is only known after the last step.
+pub data Weighing { on_hand: Map<Text, Weight> }
 
 // The spec functions here tie this module's values to what the sheet means.
 
 pub spec fn can_add_up_pieces(step: Step) -> Bool {
   step.pieces.sum(piece => piece.weight).units <= Int.max_value()
+}
+
+pub spec fn is_weighing_of(written: Sheet, at: Int, weighing: Weighing) -> Bool {
+  step = written.steps.get(at)?.step else return false
+  every source in step.sources {
+    source.part is none
+      or weighing.on_hand.get(source.name) == weight_left(written, at, source.name)
+  }
 }
 
 spec fn is_basis_of(written: Sheet, at: Int, basis: Basis) -> Bool {
@@ -50,12 +55,29 @@ pub spec fn is_ledger_after(written: Sheet, done: Int, costs: Ledger) -> Bool {
   }) and every name: Text { costs.own_cost(name) <= added_upstream(written, done, name) }
 }
 
-// Passes the additions' cost down through the steps, whose weights are known to be right.
-pub fn follow(written: Sheet, balances: [Balance], stock: Stock) -> Ledger {
-  proved require account.is_stock_after(written, written.steps.size, stock)
-  proved require balances.size == written.steps.size
-  proved require every at, balance in balances {
-    is_possible(written, at) and account.is_balance_of(written, at, balance)
+pub fn weigh_before(step: Step, stock: Stock) -> Weighing {
+  claim every source in step.sources {
+    source.part is none or result.on_hand.get(source.name) == stock.weight_of(source.name)
+  }
+
+  var on_hand = Map<Text, Weight>()
+  for source in step.sources {
+    if source.part is not none { on_hand[source.name] = stock.weight_of(source.name) }
+  }
+
+  Weighing { on_hand }
+}
+
+// Passes the additions' cost down through the steps, whose weights are known to be right. There is
+// a weighing for each step, and `stock` is what the last one leaves.
+pub fn follow(written: Sheet, weighings: [Weighing], stock: Stock) -> Ledger {
+  proved require every name: Text {
+    stock.weight_of(name) == weight_left(written, written.steps.size, name)
+  }
+
+  proved require weighings.size == written.steps.size
+  proved require every at, weighing in weighings {
+    is_possible(written, at) and is_weighing_of(written, at, weighing)
   }
 
   proved require every at in 0..written.steps.size { can_add_up_pieces(written.steps[at].step) }
@@ -70,7 +92,7 @@ pub fn follow(written: Sheet, balances: [Balance], stock: Stock) -> Ledger {
   var costs = Ledger(written.purchase.cost)
   if not written.has_additions() { return costs }
 
-  bases = find_bases(written, balances, stock)
+  bases = find_bases(written, weighings, stock)
   for at, next in written.steps {
     invariant costs.spent
       == written.purchase.cost + written.steps[..at].sum(each_step => each_step.step.added_cost())
@@ -88,29 +110,37 @@ pub fn follow(written: Sheet, balances: [Balance], stock: Stock) -> Ledger {
 
 // Returns each step's Basis. The earliest weight is used first, so the waste at the end is what was
 // made last, and this traces it back from there.
-fn find_bases(written: Sheet, balances: [Balance], stock: Stock) -> List<Basis> {
-  proved require account.is_stock_after(written, written.steps.size, stock)
-  proved require balances.size == written.steps.size
-  proved require every at, balance in balances { account.is_balance_of(written, at, balance) }
+fn find_bases(written: Sheet, weighings: [Weighing], stock: Stock) -> List<Basis> {
+  proved require every name: Text {
+    stock.weight_of(name) == weight_left(written, written.steps.size, name)
+  }
+
+  proved require weighings.size == written.steps.size
+  proved require every at, weighing in weighings { is_weighing_of(written, at, weighing) }
   claim never panics
   claim result.size == written.steps.size
   claim every at, basis in result { is_basis_of(written, at, basis) }
 
   var waste = stock.on_hand.filter((name, _) => written.prices.get(name)?.fate == :discarded)
-  var bases = List.filled(balances.size, Basis { wholes: Map(), takers: [] })
-  for at in reverse 0..balances.size {
-    invariant bases.size == balances.size and is_waste_after(written, at, waste)
+  var bases = List.filled(weighings.size, Basis { takers: [] })
+  for at in reverse 0..weighings.size {
+    invariant bases.size == weighings.size and is_waste_after(written, at, waste)
     invariant every later in at..bases.size { is_basis_of(written, later, bases[later]) }
 
-    bases[at] = find_basis(written, at, balances[at], edit waste)
+    bases[at] = find_basis(written, at, weighings[at], edit waste)
   }
 
   bases
 }
 
 // Also takes what the step made out of `waste`, which leaves the waste that was on hand before it.
-fn find_basis(written: Sheet, at: Size, balance: Balance, edit waste: Map<Text, Weight>) -> Basis {
-  proved require at < written.steps.size and account.is_balance_of(written, at, balance)
+fn find_basis(
+  written: Sheet,
+  at: Size,
+  weighing: Weighing,
+  edit waste: Map<Text, Weight>,
+) -> Basis {
+  proved require at < written.steps.size and is_weighing_of(written, at, weighing)
   proved require is_waste_after(written, at + 1, waste)
   claim never panics
   claim is_basis_of(written, at, result) and is_waste_after(written, at, waste)
@@ -124,7 +154,7 @@ fn find_basis(written: Sheet, at: Size, balance: Balance, edit waste: Map<Text, 
     }
 
     if source.part is not none {
-      wholes[source.name] = balance.wholes[source.name] - (waste.get(source.name) else 0)
+      wholes[source.name] = weighing.on_hand[source.name] - (waste.get(source.name) else 0)
     }
   }
 
@@ -176,12 +206,11 @@ fn follow_step(edit costs: Ledger, written: Sheet, at: Size, basis: Basis) {
 
   // Each piece gains its share by the weight that's sold or used, which is what the takers weigh.
   spec sources = written.steps[at].step.sources
-  spec passed = written.steps[at].step.added_cost() + sources.sum(
-    source => ledger.cost_taken(source, (old costs).own_cost(source.name), basis.wholes)
-  )
+  spec passed = written.steps[at].step.added_cost()
+    + sources.sum(source => ledger.cost_taken(source, (old costs).own_cost(source.name), basis))
   claim if succeeds {
     every name: Text {
-      kept = ledger.cost_kept(sources, name, (old costs).own_cost(name), basis.wholes)
+      kept = ledger.cost_kept(sources, name, (old costs).own_cost(name), basis)
       ledger.is_share_of(costs.own_cost(name) - kept, passed, basis.takers, name)
     }
   }
@@ -199,11 +228,10 @@ fn follow_step(edit costs: Ledger, written: Sheet, at: Size, basis: Basis) {
   }
 
   step = written.steps[at].step
-  prove step.sources.sum(
-    source => ledger.cost_taken(source, costs.own_cost(source.name), basis.wholes)
-  ) <= step.sources.sum(source => added_upstream(written, at, source.name))
+  prove step.sources.sum(source => ledger.cost_taken(source, costs.own_cost(source.name), basis))
+    <= step.sources.sum(source => added_upstream(written, at, source.name))
   prove every name: Text {
-    kept = ledger.cost_kept(step.sources, name, costs.own_cost(name), basis.wholes)
+    kept = ledger.cost_kept(step.sources, name, costs.own_cost(name), basis)
     0 <= kept <= costs.own_cost(name)
       and if kept > 0 {
         cutting.rest_of(step.sources, name, weight_left(written, at, name)) > 0
@@ -211,5 +239,5 @@ fn follow_step(edit costs: Ledger, written: Sheet, at: Size, basis: Basis) {
       }
   }
 
-  costs.apply(step, basis.wholes, basis.takers)
+  costs.apply(step, basis)
 }

@@ -1,4 +1,5 @@
 import ./account { settle_lines }
+import ./helpers { step }
 
 // Lists each product's own cost, for lines that follow a purchase of 10 lb for 50.00.
 fn own_costs(lines: Str) -> Text {
@@ -77,4 +78,11 @@ test "a discarded piece may be used again and again, at the largest weight" {
   first = "cut carcass:\n+ water = 9000000000000000 for 2\nfat = 9000000000000001\n"
   last = "cut 2 of fat:\nlard = 1\nprices:\nlard = 1\nfat = discard"
   expect own_costs("{first}{again.repeat(3)}{last}") == "lard 2.00"
+}
+
+test "just the pieces that a step takes a part of are weighed before it" {
+  var stock = Stock(100)
+  _ = stock.apply(step(["carcass"], [("loin", 60), ("leg", 30), ("trim", 10)]))
+  grind = step(["trim"], [("mince", 16), ("leg", 1)], parts: [(8, "leg")])
+  expect weigh_before(grind, stock).on_hand == Map<Text, Weight>.of_pairs([("leg", 30)])
 }

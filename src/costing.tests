@@ -16,7 +16,7 @@ fn cost_pieces(
   var spending = Ledger(cost)
   for (name, own_cost) in own_costs {
     work = step([name], [(name, stock.weight_of(name))], added_costs: [own_cost])
-    spending.apply(work, Map(), work.pieces)
+    spending.apply(work, ledger.Basis { takers: work.pieces })
   }
 
   allocate(stock, prices, spending)

@@ -52,7 +52,6 @@ pub data Balance {
   pieces: Weight,
   drip: Weight,
   unexplained: Weight,
-  wholes: Map<Text, Weight> = Map(),  // What there was of each piece that it took a part of.
 }
 
 pub type Refusal =
@@ -150,19 +149,6 @@ fn Stock.weigh(self, sources: [Source]) -> Weight {
   total
 }
 
-fn Stock.weigh_wholes(self, sources: [Source]) -> Map<Text, Weight> {
-  claim every source in sources {
-    source.part is none or result.get(source.name) == @weight_of(source.name)
-  }
-
-  var wholes = Map<Text, Weight>()
-  for source in sources {
-    if source.part is not none { wholes[source.name] = @weight_of(source.name) }
-  }
-
-  wholes
-}
-
 // Returns the weight that a step would add. The total that's bought and added has to fit a Weight.
 fn Stock.weigh_additions(self, additions: [Addition]) -> Weight {
   claim never panics
@@ -222,20 +208,12 @@ pub fn Stock.apply(edit self, step: Step) -> Balance {
   }
 
   claim if succeeds {
-    every source in step.sources {
-      source.part is none or result.wholes.get(source.name) == (old self).weight_of(source.name)
-    }
-  }
-
-  claim if succeeds {
     @drip == old @drip + step.drip and @unexplained == old @unexplained + result.unexplained
   }
 
   claim if succeeds { @added == old @added + added }
 
-  var outcome =
-    balance(@weigh(step.sources), @weigh_additions(step.additions), step.pieces, step.drip)
-  outcome.wholes = @weigh_wholes(step.sources)
+  outcome = balance(@weigh(step.sources), @weigh_additions(step.additions), step.pieces, step.drip)
   take_all(edit @on_hand, step.sources)
   add_all(edit @on_hand, step.pieces)
   @added += outcome.added

@@ -84,9 +84,8 @@ test "the weight that was bought and added has to fit, even if it was lost on th
 
 test "a step uses just its part, and the rest pools with any more" {
   var stock = broken_down()
-  wholes = Map<Text, Weight>.of_pairs([("leg", 30)])
   expect stock.apply(step(["trim"], [("mince", 16), ("leg", 1)], drip: 0.25, parts: [(8, "leg")]))
-    == Balance { sources: 18, pieces: 17, drip: 0.25, unexplained: 0.75, wholes }
+    == Balance { sources: 18, pieces: 17, drip: 0.25, unexplained: 0.75 }
   expect stock.on_hand == Map<Text, Weight>.of_pairs([("loin", 60), ("leg", 23), ("mince", 16)])
 }
 

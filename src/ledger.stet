@@ -13,6 +13,12 @@ pub type Ledger {
 
 pub type TooCostly {}
 
+// The weights by which a step moves added cost. They leave out all that ends up as waste.
+pub data Basis {
+  wholes: Map<Text, Weight> = Map(),  // What each of the step's parts is a share of, by name.
+  takers: List<Piece>,                // The step's pieces, which split its cost.
+}
+
 pub fn Ledger.new(purchase_cost: Money) -> Ledger {
   claim result.spent == purchase_cost and result.shared_cost == purchase_cost
   claim result.own_costs.is_empty()
@@ -22,27 +28,26 @@ pub fn Ledger.new(purchase_cost: Money) -> Ledger {
 
 pub fn Ledger.own_cost(self, name: Str) -> Money { @own_costs.get(name) else 0 }
 
-// Passes the cost of a step's additions, and what its sources carry, to `takers`: its pieces, less
-// any waste. If they weigh nothing, that cost is shared by all. `wholes` has the weight of each
-// piece that the step takes a part of, also less any waste.
-pub fn Ledger.apply(edit self, step: Step, wholes: Map<Text, Weight>, takers: [Piece]) {
-  spec whole = takers.sum(piece => piece.weight)
-  proved require whole.units <= Int.max_value()
-  proved require cutting.are_distinct(step.sources) and parts_fit(step.sources, wholes)
+// Passes the cost of a step's additions, and what its sources carry, to the basis's takers. If they
+// weigh nothing, that cost is shared by all.
+pub fn Ledger.apply(edit self, step: Step, basis: Basis) {
+  spec takers_weight = basis.takers.sum(piece => piece.weight)
+  proved require takers_weight.units <= Int.max_value()
+  proved require cutting.are_distinct(step.sources) and parts_fit(step.sources, basis)
   claim never panics
   claim succeeds == ((old @spent + step.added_cost()).units <= Int.max_value())
   claim if succeeds { @spent == old @spent + step.added_cost() }
 
   spec passed = step.added_cost()
-    + step.sources.sum(source => cost_taken(source, (old self).own_cost(source.name), wholes))
+    + step.sources.sum(source => cost_taken(source, (old self).own_cost(source.name), basis))
   claim if succeeds {
-    @shared_cost == old @shared_cost + if whole == 0 { passed } else { 0 }
+    @shared_cost == old @shared_cost + if takers_weight == 0 { passed } else { 0 }
   }
 
   claim if succeeds {
     every name: Text {
-      kept = cost_kept(step.sources, name, (old self).own_cost(name), wholes)
-      is_share_of(@own_cost(name) - kept, passed, takers, name)
+      kept = cost_kept(step.sources, name, (old self).own_cost(name), basis)
+      is_share_of(@own_cost(name) - kept, passed, basis.takers, name)
     }
   }
 
@@ -51,25 +56,25 @@ pub fn Ledger.apply(edit self, step: Step, wholes: Map<Text, Weight>, takers: [P
     spent = spent.checked_add(addition.cost) else fail TooCostly {}
   }
 
-  passing: Money = spent - @spent + collect(edit @own_costs, step.sources, wholes)
+  passing: Money = spent - @spent + collect(edit @own_costs, step.sources, basis)
   @spent = spent
-  if passing > 0 and not hand_out(edit @own_costs, passing, takers) { @shared_cost += passing }
+  if passing > 0 and not hand_out(edit @own_costs, passing, basis.takers) {
+    @shared_cost += passing
+  }
 }
 
-pub spec fn parts_fit(sources: [Source], wholes: Map<Text, Weight>) -> Bool {
+pub spec fn parts_fit(sources: [Source], basis: Basis) -> Bool {
   every source in sources {
-    if source.part is some(part) { wholes.get(source.name) is some(whole) and part <= whole }
+    if source.part is some(part) {
+      basis.wholes.get(source.name) is some(whole) and part <= whole
+    }
   }
 }
 
 // What a source takes of the cost that its piece carries.
-pub spec fn cost_taken(
-  source: Source,
-  carried: SignedMoney,
-  wholes: Map<Text, Weight>,
-) -> SignedMoney {
+pub spec fn cost_taken(source: Source, carried: SignedMoney, basis: Basis) -> SignedMoney {
   part = source.part else return carried
-  amounts.rounded_share(carried, part, wholes.get(source.name) else 0)
+  amounts.rounded_share(carried, part, basis.wholes.get(source.name) else 0)
 }
 
 // What these sources leave of the cost that a piece carries.
@@ -77,10 +82,10 @@ pub spec fn cost_kept(
   sources: [Source],
   name: Text,
   carried: SignedMoney,
-  wholes: Map<Text, Weight>,
+  basis: Basis,
 ) -> SignedMoney {
   user = sources.first_where(source => source.name == name) else return carried
-  carried - cost_taken(user, carried, wholes)
+  carried - cost_taken(user, carried, basis)
 }
 
 // Whether `share` is less than a cent from this name's part of `cost` by weight. It's never more
@@ -98,27 +103,23 @@ pub spec fn is_share_of(
 }
 
 // Removes the cost that each source takes with it, and returns the sum.
-fn collect(
-  edit own_costs: Map<Text, Money>,
-  sources: [Source],
-  wholes: Map<Text, Weight>,
-) -> Money {
+fn collect(edit own_costs: Map<Text, Money>, sources: [Source], basis: Basis) -> Money {
   proved require own_costs.values().sum().units <= Int.max_value()
-  proved require cutting.are_distinct(sources) and parts_fit(sources, wholes)
+  proved require cutting.are_distinct(sources) and parts_fit(sources, basis)
   claim never panics
   claim result
-    == sources.sum(source => cost_taken(source, (old own_costs).get(source.name) else 0, wholes))
+    == sources.sum(source => cost_taken(source, (old own_costs).get(source.name) else 0, basis))
   claim own_costs.values().sum() + result == (old own_costs).values().sum()
   claim every name: Text {
     (own_costs.get(name) else 0)
-      == cost_kept(sources, name, (old own_costs).get(name) else 0, wholes)
+      == cost_kept(sources, name, (old own_costs).get(name) else 0, basis)
   }
 
   var total: Money = 0
   for source in sources {
     carried = own_costs.swap_remove(source.name) else 0
     taken = match source.part {
-      some(part) => amounts.share_by_weight(carried, part, wholes[source.name])
+      some(part) => amounts.share_by_weight(carried, part, basis.wholes[source.name])
       none => carried
     }
 

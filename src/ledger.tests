@@ -3,7 +3,7 @@ import ./helpers { step }
 // Takes a step with additions of these costs, in which no piece is waste.
 fn Ledger.take_step(edit self, names: [Str], costs: [Money], pieces: [(Str, Weight)]) {
   next = step(names, pieces, added_costs: costs)
-  @apply(next, Map(), next.pieces)
+  @apply(next, Basis { takers: next.pieces })
 }
 
 fn Ledger.costs_of(self, names: [Str]) -> Text { names.map(name => "{@own_cost(name)}").join(" ") }
@@ -58,7 +58,7 @@ fn divide(cost: Money, part: cutting.Part, whole: Weight) -> Text {
   var costs = Ledger(0)
   costs.take_step(["carcass"], [cost], [("rest", whole)])
   next = step([], [("part", part)], parts: [(part, "rest")])
-  costs.apply(next, Map.of_pairs([("rest", whole)]), next.pieces)
+  costs.apply(next, Basis { wholes: Map.of_pairs([("rest", whole)]), takers: next.pieces })
   costs.costs_of(["part", "rest"])
 }
 
