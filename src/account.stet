@@ -5,7 +5,7 @@ import ./costing { Costing }
 import ./cutting { Balance, Stock }
 import ./meaning {
   added_cost, added_upstream, can_be_costed, has_no_spoiled_step, is_left, is_possible,
-  is_used_up_by, parts_taken, source_weight, weight_in, weight_left, weight_made,
+  is_used_up_by, parts_taken, source_weight, weight_ever_had, weight_in, weight_left,
 }
 import ./refusals
 import ./sections { Problem }
@@ -174,7 +174,7 @@ pub fn settle(written: Sheet) -> Account {
   claim if succeeds {
     every name: Text {
       parts_taken(written, step_count, name) + weight_left(written, step_count, name)
-        <= weight_made(written, step_count, name)
+        <= weight_ever_had(written, step_count, name)
     }
   }
 

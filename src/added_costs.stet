@@ -4,8 +4,8 @@ import ./amounts { Weight }
 import ./cutting { Piece, Step, Stock }
 import ./ledger { Basis, Ledger }
 import ./meaning {
-  added_cost, added_upstream, has_no_spoiled_step, is_possible, weight_counted, weight_left,
-  weight_wanted,
+  added_cost, added_upstream, has_no_spoiled_step, is_possible, left_less_waste, made_less_waste,
+  weight_left,
 }
 import ./refusals
 import ./sections { Problem }
@@ -32,10 +32,11 @@ pub spec fn is_weighing_of(written: Sheet, at: Int, weighing: Weighing) -> Bool 
 spec fn is_basis_of(written: Sheet, at: Int, basis: Basis) -> Bool {
   step = written.steps.get(at)?.step else return false
   (every source in step.sources {
-    source.part is none or basis.wholes.get(source.name) == weight_wanted(written, at, source.name)
+    source.part is none
+      or basis.wholes.get(source.name) == left_less_waste(written, at, source.name)
   })
     and (every name: Text {
-      cutting.weight_named(basis.takers, name) == weight_counted(written, at, name)
+      cutting.weight_named(basis.takers, name) == made_less_waste(written, at, name)
     })
     and basis.takers.sum(piece => piece.weight) <= step.pieces.sum(piece => piece.weight)
 }
@@ -44,14 +45,14 @@ spec fn is_basis_of(written: Sheet, at: Int, basis: Basis) -> Bool {
 spec fn is_waste_after(written: Sheet, done: Int, waste: Map<Text, Weight>) -> Bool {
   every name: Text {
     (waste.get(name) else 0)
-      == weight_left(written, done, name) - weight_wanted(written, done, name)
+      == weight_left(written, done, name) - left_less_waste(written, done, name)
   }
 }
 
 // Whether added cost is only on meat that will be sold or used, and came from its own steps.
 pub spec fn is_ledger_after(written: Sheet, done: Int, costs: Ledger) -> Bool {
   (every name: Text {
-    if costs.own_cost(name) > 0 { weight_wanted(written, done, name) > 0 }
+    if costs.own_cost(name) > 0 { left_less_waste(written, done, name) > 0 }
   }) and every name: Text { costs.own_cost(name) <= added_upstream(written, done, name) }
 }
 
@@ -97,7 +98,7 @@ pub fn follow(written: Sheet, weighings: [Weighing], stock: Stock) -> Ledger {
     invariant costs.spent
       == written.purchase.cost + written.steps[..at].sum(each_step => each_step.step.added_cost())
 
-    // Added cost is only ever on meat that's wanted, so at the end it is all on products.
+    // Added cost is only ever on meat that isn't waste, so at the end it is all on products.
     invariant is_ledger_after(written, at, costs)
 
     follow_step(edit costs, written, at, bases[at]) catch _ {
@@ -150,7 +151,7 @@ fn find_basis(
   var wholes = Map<Text, Weight>()
   for done, source in step.sources {
     invariant every earlier in step.sources[..done] {
-      earlier.part is none or wholes.get(earlier.name) == weight_wanted(written, at, earlier.name)
+      earlier.part is none or wholes.get(earlier.name) == left_less_waste(written, at, earlier.name)
     }
 
     if source.part is not none {
@@ -161,8 +162,10 @@ fn find_basis(
   Basis { wholes, takers }
 }
 
-// Takes as much as it can off both the pieces and the waste of the same name, and returns the
-// pieces.
+// Takes as much as it can off both a step's pieces and the waste of the same name, and returns the
+// pieces. The rule that the earliest weight is used first is about different steps. Within a step,
+// a name that's listed twice is one piece, so it doesn't matter which of its lines the waste comes
+// off. A line that is all waste stays in the list, since its place can settle a tie.
 fn take_out_waste(pieces: [Piece], edit waste: Map<Text, Weight>) -> List<Piece> {
   claim never panics
   claim result.sum(piece => piece.weight) <= pieces.sum(piece => piece.weight)
@@ -222,7 +225,7 @@ fn follow_step(edit costs: Ledger, written: Sheet, at: Size, basis: Basis) {
       carried = (old costs).own_cost(name)
       if source.part is some(part) and not written.steps[at].step.makes(name) {
         costs.own_cost(name)
-          == carried - amounts.rounded_share(carried, part, weight_wanted(written, at, name))
+          == carried - amounts.rounded_share(carried, part, left_less_waste(written, at, name))
       }
     }
   }
@@ -235,7 +238,7 @@ fn follow_step(edit costs: Ledger, written: Sheet, at: Size, basis: Basis) {
     0 <= kept <= costs.own_cost(name)
       and if kept > 0 {
         cutting.rest_of(step.sources, name, weight_left(written, at, name)) > 0
-          and weight_wanted(written, at + 1, name) > 0
+          and left_less_waste(written, at + 1, name) > 0
       }
   }
 

@@ -174,14 +174,17 @@ fn share_cost(products: [Product], cost: Money) -> List<Product> {
   prove net_values.sum() == products.sum(product => net_value(product))
   prove net_values.sum() <= values.sum()
   prove net_values.any(value => value > 0) == (net_values.sum() > 0)
-  basis = if net_values.any(value => value > 0) { net_values } else { values }
-  shares = amounts.SignedMoney(cost).split_by_weights(basis) else fail Refusal.no_sales_value
+  proportions = if net_values.any(value => value > 0) { net_values } else { values }
+  shares = amounts.SignedMoney(cost).split_by_weights(proportions) else fail Refusal.no_sales_value
   costed = List.filled_by(products.size, at => Product {
     ..products[at],
     cost: products[at].own_cost + shares[at],
   })
 
-  prove every at, share in shares { amounts.is_fair_share(share, cost, basis[at], basis.sum()) }
+  prove every at, share in shares {
+    amounts.is_fair_share(share, cost, proportions[at], proportions.sum())
+  }
+
   prove every at, product in costed {
     product.cost - product.own_cost == shares[at]
       and net_value(product) == net_values[at]

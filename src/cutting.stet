@@ -215,7 +215,7 @@ pub fn Stock.apply(edit self, step: Step) -> Balance {
 
   outcome = balance(@weigh(step.sources), @weigh_additions(step.additions), step.pieces, step.drip)
   take_all(edit @on_hand, step.sources)
-  add_all(edit @on_hand, step.pieces)
+  pool(edit @on_hand, step.pieces)
   @added += outcome.added
   @drip += outcome.drip
   @unexplained += outcome.unexplained
@@ -268,24 +268,25 @@ fn take_all(edit on_hand: Map<Text, Weight>, sources: [Source]) {
   }
 }
 
-pub fn add_all(edit on_hand: Map<Text, Weight>, pieces: [Piece]) {
-  proved require on_hand.values().sum().units + pieces.sum(piece => piece.weight).units
+// Adds each piece's weight to the total for its name. A name that's new goes last.
+pub fn pool(edit totals: Map<Text, Weight>, pieces: [Piece]) {
+  proved require totals.values().sum().units + pieces.sum(piece => piece.weight).units
     <= Int.max_value()
   claim never panics
-  claim on_hand.values().sum() == (old on_hand).values().sum() + pieces.sum(piece => piece.weight)
+  claim totals.values().sum() == (old totals).values().sum() + pieces.sum(piece => piece.weight)
   claim every name: Text {
-    on_hand.has(name) == ((old on_hand).has(name) or pieces.any(piece => piece.name == name))
+    totals.has(name) == ((old totals).has(name) or pieces.any(piece => piece.name == name))
   }
 
   claim every name: Text {
-    (on_hand.get(name) else 0) == ((old on_hand).get(name) else 0) + weight_named(pieces, name)
+    (totals.get(name) else 0) == ((old totals).get(name) else 0) + weight_named(pieces, name)
   }
 
   for at, piece in pieces {
-    invariant on_hand.values().sum()
-      == (old on_hand).values().sum() + pieces[..at].sum(added => added.weight)
+    invariant totals.values().sum()
+      == (old totals).values().sum() + pieces[..at].sum(added => added.weight)
 
-    on_hand.get_or_insert(piece.name, 0) += piece.weight
+    totals.get_or_insert(piece.name, 0) += piece.weight
   }
 }
 

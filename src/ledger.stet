@@ -149,7 +149,7 @@ fn hand_out(edit own_costs: Map<Text, Money>, cost: Money, takers: [Piece]) -> B
 
   // A name that's listed twice is one piece, at its first place.
   var pooled = Map<Text, Weight>()
-  cutting.add_all(edit pooled, takers)
+  cutting.pool(edit pooled, takers)
   shares = SignedMoney(cost).split_by_weights(pooled.values().map(weight => weight.units))
     else return false
   names = pooled.keys()

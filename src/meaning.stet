@@ -74,7 +74,7 @@ pub proof fn stays_gone(written: Sheet, at: Int, name: Text, done: Int) {
 }
 
 // All that was bought, or made by the first `done` steps, under this name.
-pub spec fn weight_made(written: Sheet, done: Int, name: Text) -> SignedWeight {
+pub spec fn weight_ever_had(written: Sheet, done: Int, name: Text) -> SignedWeight {
   (if name == cutting.carcass { written.purchase.weight } else { 0 })
     + written.steps.first_items(max(done, 0))
       .sum(next => cutting.weight_named(next.step.pieces, name))
@@ -94,7 +94,7 @@ pub proof fn never_overdrawn(written: Sheet, done: Int, name: Text) {
 
   about parts_taken(written, done, name)
   claim parts_taken(written, done, name) + weight_left(written, done, name)
-    <= weight_made(written, done, name)
+    <= weight_ever_had(written, done, name)
 
   decreases done
 
@@ -127,30 +127,30 @@ spec fn is_discarded(written: Sheet, name: Text) -> Bool {
   written.prices.get(name)?.fate == :discarded
 }
 
-// All the weight of this name that is used by the steps after the first `done`.
-spec fn weight_used(written: Sheet, done: Int, name: Text) -> SignedWeight {
+// All the weight of this name that the steps after the first `done` use, even what isn't made yet.
+spec fn used_later(written: Sheet, done: Int, name: Text) -> SignedWeight {
   claim result >= 0
   decreases max(written.steps.size - done, 0)
 
   step = written.steps.get(done)?.step else return 0
   whole = weight_left(written, done, name)
-  whole - cutting.rest_of(step.sources, name, whole) + weight_used(written, done + 1, name)
+  whole - cutting.rest_of(step.sources, name, whole) + used_later(written, done + 1, name)
 }
 
-// How much of what's on hand of a piece after the first `done` steps is sold or used.
-pub spec fn weight_wanted(written: Sheet, done: Int, name: Text) -> SignedWeight {
+// What's on hand of a piece after the first `done` steps, less what will be thrown away.
+pub spec fn left_less_waste(written: Sheet, done: Int, name: Text) -> SignedWeight {
   whole = weight_left(written, done, name)
-  if is_discarded(written, name) { min(whole, weight_used(written, done, name)) } else { whole }
+  if is_discarded(written, name) { min(whole, used_later(written, done, name)) } else { whole }
 }
 
-// How much of what a step makes of a piece is sold or used. The earliest weight is used first, so
-// later steps only reach it once they have used what was there already.
-pub spec fn weight_counted(written: Sheet, at: Int, name: Text) -> SignedWeight {
+// What one step makes of a piece, less what will be thrown away. The earliest weight is used first,
+// so later steps only reach it once they have used what was there already.
+pub spec fn made_less_waste(written: Sheet, at: Int, name: Text) -> SignedWeight {
   step = written.steps.get(at)?.step else return 0
   made = cutting.weight_named(step.pieces, name)
   if not is_discarded(written, name) { return made }
   earlier = cutting.rest_of(step.sources, name, weight_left(written, at, name))
-  min(made, max(weight_used(written, at + 1, name) - earlier, 0))
+  min(made, max(used_later(written, at + 1, name) - earlier, 0))
 }
 
 // The cost of the additions of the steps that a piece's meat went through, among the first `done`.
@@ -162,7 +162,7 @@ pub spec fn added_upstream(written: Sheet, done: Int, name: Text) -> SignedMoney
   step = written.steps.get(done - 1)?.step else return 0
   rest = cutting.rest_of(step.sources, name, weight_left(written, done - 1, name))
   kept = if rest == 0 { 0 } else { added_upstream(written, done - 1, name) }
-  if weight_counted(written, done - 1, name) == 0 { return kept }
+  if made_less_waste(written, done - 1, name) == 0 { return kept }
   kept
     + step.added_cost()
     + step.sources.sum(source => added_upstream(written, done - 1, source.name))
@@ -171,6 +171,6 @@ pub spec fn added_upstream(written: Sheet, done: Int, name: Text) -> SignedMoney
 // Whether each step makes some weight that's sold or used.
 pub spec fn has_no_spoiled_step(written: Sheet) -> Bool {
   every at, next in written.steps {
-    any piece in next.step.pieces { weight_counted(written, at, piece.name) > 0 }
+    any piece in next.step.pieces { made_less_waste(written, at, piece.name) > 0 }
   }
 }
