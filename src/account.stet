@@ -1,4 +1,6 @@
-// Works through a sheet from top to bottom, and says where it is wrong if it can't be costed.
+// Settles a sheet: takes its steps from top to bottom, costs what they leave, and returns an
+// account of it all or else the first mistake. The claims of `settle` are the program's main
+// promises.
 import ./added_costs { Weighing }
 import ./amounts { Money, SignedWeight, Weight }
 import ./costing { Costing }
@@ -21,6 +23,8 @@ pub data Account {
   unexplained: Weight,
   balances: List<Balance>,
 }
+
+// The spec functions here tie this module's values to what the sheet means.
 
 pub spec fn Account.weight(self) -> SignedWeight {
   @costing.products.sum(product => product.weight)
@@ -54,56 +58,24 @@ spec fn times_listed(costed: Costing, name: Text) -> Int {
 pub fn settle(written: Sheet) -> Account {
   spec step_count = written.steps.size
   claim never panics
+
+  // ---- Weight
+
+  // All that was bought or added is a product, waste, drip or unexplained.
   claim if succeeds {
     result.weight() == written.purchase.weight + result.added_weight
   }
 
   claim if succeeds { result.weight().units <= Int.max_value() }
+
+  // Each step has the right weights, and the sheet's totals are the sums over its steps.
+  claim if succeeds { result.balances.size == step_count }
+  claim if succeeds {
+    every at, balance in result.balances { is_balance_of(written, at, balance) }
+  }
+
   claim if succeeds {
     result.added_weight == written.steps.sum(each_step => each_step.step.added_weight())
-  }
-
-  claim if succeeds {
-    result.costing.products.sum(product => product.cost)
-      == written.purchase.cost + result.added_cost
-  }
-
-  claim if succeeds {
-    costing.is_proportional(
-      result.costing.products,
-      written.purchase.cost + result.added_cost_shared,
-    )
-  }
-
-  claim if succeeds { result.added_cost == added_cost(written) }
-  claim if succeeds {
-    (written.purchase.cost + result.added_cost).units <= Int.max_value()
-  }
-
-  // Added cost is some product's own, unless a batch was spoiled.
-  claim if succeeds {
-    result.costing.products.sum(product => product.own_cost) + result.added_cost_shared
-      == result.added_cost
-  }
-
-  claim if succeeds and has_no_spoiled_step(written) { result.added_cost_shared == 0 }
-
-  // No product pays for what was added to other meat, and one with no weight pays for nothing.
-  claim if succeeds {
-    every product in result.costing.products {
-      product.own_cost <= added_upstream(written, step_count, product.name)
-        and product.own_cost <= product.cost
-        and (if product.weight == 0 { product.cost == 0 })
-        and (if product.price == 0 { product.cost == product.own_cost })
-    }
-  }
-
-  // Without additions, the purchase cost is all there is, and goes by plain sales value.
-  claim if succeeds and not written.has_additions() {
-    result.added_weight == 0
-      and result.added_cost == 0
-      and result.added_cost_shared == 0
-      and every product in result.costing.products { product.own_cost == 0 }
   }
 
   claim if succeeds {
@@ -112,23 +84,6 @@ pub fn settle(written: Sheet) -> Account {
 
   claim if succeeds {
     result.unexplained == result.balances.sum(balance => balance.unexplained)
-  }
-
-  // A sheet is refused just when a source is outweighed, missing, named twice or too light for its
-  // part, or what is left can't be costed.
-  claim succeeds
-    == ((every at in 0..step_count { is_possible(written, at) }) and can_be_costed(written))
-
-  // The first step that is wrong is the one whose line is given.
-  claim every at, next in written.steps {
-    if not is_possible(written, at) and every earlier in 0..at { is_possible(written, earlier) } {
-      fails Problem(problem) and problem.line == next.line
-    }
-  }
-
-  claim if succeeds { result.balances.size == step_count }
-  claim if succeeds {
-    every at, balance in result.balances { is_balance_of(written, at, balance) }
   }
 
   // The products and the waste are just what the steps leave, at the sheet's prices.
@@ -149,6 +104,18 @@ pub fn settle(written: Sheet) -> Account {
     every piece in result.costing.waste {
       piece.weight == weight_left(written, step_count, piece.name)
         and written.prices.get(piece.name)?.fate == :discarded
+    }
+  }
+
+  // A section that was divided is never sold or thrown away as well, and is never cut again.
+  claim if succeeds {
+    every at in 0..step_count {
+      every name: Text {
+        if is_used_up_by(written, at, name) {
+          times_listed(result.costing, name) == 0
+            and every later in at + 1..step_count { not written.steps[later].step.draws_on(name) }
+        }
+      }
     }
   }
 
@@ -178,15 +145,64 @@ pub fn settle(written: Sheet) -> Account {
     }
   }
 
-  // A section that was divided is never sold or thrown away as well, and is never cut again.
+  // ---- Cost
+
+  // The products' costs add up to the purchase and all additions.
   claim if succeeds {
-    every at in 0..step_count {
-      every name: Text {
-        if is_used_up_by(written, at, name) {
-          times_listed(result.costing, name) == 0
-            and every later in at + 1..step_count { not written.steps[later].step.draws_on(name) }
-        }
-      }
+    result.costing.products.sum(product => product.cost)
+      == written.purchase.cost + result.added_cost
+  }
+
+  claim if succeeds { result.added_cost == added_cost(written) }
+  claim if succeeds {
+    (written.purchase.cost + result.added_cost).units <= Int.max_value()
+  }
+
+  // What isn't a product's own is shared in proportion to sales value less own cost.
+  claim if succeeds {
+    costing.is_proportional(
+      result.costing.products,
+      written.purchase.cost + result.added_cost_shared,
+    )
+  }
+
+  // Added cost is some product's own, unless a batch was spoiled.
+  claim if succeeds {
+    result.costing.products.sum(product => product.own_cost) + result.added_cost_shared
+      == result.added_cost
+  }
+
+  claim if succeeds and has_no_spoiled_step(written) { result.added_cost_shared == 0 }
+
+  // No product pays for what was added to other meat, and one with no weight pays for nothing.
+  claim if succeeds {
+    every product in result.costing.products {
+      product.own_cost <= added_upstream(written, step_count, product.name)
+        and product.own_cost <= product.cost
+        and (if product.weight == 0 { product.cost == 0 })
+        and (if product.price == 0 { product.cost == product.own_cost })
+    }
+  }
+
+  // Without additions, the purchase cost is all there is, and goes by plain sales value.
+  claim if succeeds and not written.has_additions() {
+    result.added_weight == 0
+      and result.added_cost == 0
+      and result.added_cost_shared == 0
+      and every product in result.costing.products { product.own_cost == 0 }
+  }
+
+  // ---- Refusal
+
+  // A sheet is refused just when a source is outweighed, missing, named twice or too light for its
+  // part, or what is left can't be costed.
+  claim succeeds
+    == ((every at in 0..step_count { is_possible(written, at) }) and can_be_costed(written))
+
+  // The first step that is wrong is the one whose line is given.
+  claim every at, next in written.steps {
+    if not is_possible(written, at) and every earlier in 0..at { is_possible(written, earlier) } {
+      fails Problem(problem) and problem.line == next.line
     }
   }
 
