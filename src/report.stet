@@ -1,14 +1,37 @@
 // Lays an account out as text. Rounding here is only for display, and never affects a cost.
 import printf
-import unicode
+import unicode { Align }
 import ./account { Account }
 import ./amounts { SignedMoney, SignedWeight, Weight }
 import ./costing { Product }
-import ./cutting { Source }
+import ./cutting { Balance, Source }
 import ./sections { Problem }
-import ./sheet { Purchase, Sheet }
+import ./sheet { Purchase, Sheet, WrittenStep }
 
 type Percent = Decimal(1)
+
+// The columns of two tables, from left to right. Some are shown only if the sheet has additions.
+table ProductColumn | align: Align | is_for_additions: Bool {
+  product           | :left        | false
+  weight            | :right       | false
+  price             | :right       | false
+  sales_value       | :right       | false
+  shared_cost       | :right       | true
+  own_cost          | :right       | true
+  cost              | :right       | false
+  unit_cost         | :right       | false
+}
+
+// The step itself comes last, where a grind of many sources doesn't widen every other row.
+table StepColumn | heading: Str  | align: Align | is_for_additions: Bool {
+  line           | "Line"        | :right       | false
+  sources        | "Source"      | :right       | false
+  added          | "Added"       | :right       | true
+  pieces         | "Pieces"      | :right       | false
+  drip           | "Drip"        | :right       | false
+  unexplained    | "Unexplained" | :right       | false
+  step           | "Step"        | :left        | false
+}
 
 pub fn render(written: Sheet, settled: Account) -> Text {
   proved require settled.weight() == written.purchase.weight + settled.added_weight
@@ -26,24 +49,24 @@ pub fn render(written: Sheet, settled: Account) -> Text {
     heading.add("Added {settled.added_weight} {unit} for {settled.added_cost}\n")
   }
 
-  var parts: List<Text> = [
+  var blocks: List<Text> = [
     heading,
     product_table(settled.costing.products, unit, has_additions),
     weight_table(settled, purchase),
   ]
 
-  if not written.steps.is_empty() { parts.push(step_table(written, settled, has_additions)) }
-  if has_additions { parts.push(addition_table(written)) }
+  if not written.steps.is_empty() { blocks.push(step_table(written, settled, has_additions)) }
+  if has_additions { blocks.push(addition_table(written)) }
   if settled.added_cost_shared > 0 {
-    parts.push("Added cost shared by all: {settled.added_cost_shared}\n")
+    blocks.push("Added cost shared by all: {settled.added_cost_shared}\n")
   }
 
   unused = unused_prices(written, settled)
   if not unused.is_empty() {
-    parts.push("Prices not used: {printf.replace_control_chars(unused.join(", "))}\n")
+    blocks.push("Prices not used: {printf.replace_control_chars(unused.join(", "))}\n")
   }
 
-  parts.join("\n")
+  blocks.join("\n")
 }
 
 // The totals add up the rows as they're printed, so that they can be checked by hand.
@@ -53,34 +76,61 @@ fn product_table(products: [Product], unit: Str, has_additions: Bool) -> Text {
   proved require every product in products { product.own_cost <= product.cost }
   claim never panics
 
-  var headings: List<Text> = ["Product", unit, "Price/{unit}", "Sales value"]
-  if has_additions { headings.append(["Shared", "Own"]) }
-  headings.append(["Cost", "Cost/{unit}"])
-
-  var rows: List<List<Text>> = [headings]
+  columns = ProductColumn.all.filter(column => has_additions or not column.is_for_additions)
+  var rows: List<List<Text>> = [columns.map(column => column.heading(unit))]
   var total_value: SignedMoney = 0
   for product in products {
     value = SignedMoney(product.price).mul(SignedWeight(product.weight), :half_up)
       else fail too_large("a sales value")
     total_value = total_value.checked_add(value) else fail too_large("the total sales value")
-    var row: List<Text> = [product.name, "{product.weight}", "{product.price}", "{value}"]
-    if has_additions {
-      row.append(["{product.shared_cost()}", "{product.own_cost}"])
-    }
-
-    row.append(["{product.cost}", unit_cost(product)])
-    rows.push(row)
+    rows.push(columns.map(column => column.cell(product, value)))
   }
 
-  total_weight = products.sum(product => product.weight)
-  total_cost = products.sum(product => product.cost)
-  prove products.sum(product => product.own_cost) <= total_cost
-  total_own = products.sum(product => product.own_cost)
-  var totals: List<Text> = ["Total", "{total_weight}", "", "{total_value}"]
-  if has_additions { totals.append(["{total_cost - total_own}", "{total_own}"]) }
-  totals.push("{total_cost}")
-  rows.push(totals)
-  named_rows(rows)
+  rows.push(columns.map(column => column.total(products, total_value)))
+  unicode.format_table(rows, columns.map(column => column.align))
+}
+
+fn ProductColumn.heading(self, unit: Str) -> Text {
+  match self {
+    :product => "Product"
+    :weight => unit
+    :price => "Price/{unit}"
+    :sales_value => "Sales value"
+    :shared_cost => "Shared"
+    :own_cost => "Own"
+    :cost => "Cost"
+    :unit_cost => "Cost/{unit}"
+  }
+}
+
+fn ProductColumn.cell(self, product: Product, sales_value: SignedMoney) -> Text {
+  match self {
+    :product => product.name
+    :weight => "{product.weight}"
+    :price => "{product.price}"
+    :sales_value => "{sales_value}"
+    :shared_cost => "{product.shared_cost()}"
+    :own_cost => "{product.own_cost}"
+    :cost => "{product.cost}"
+    :unit_cost => unit_cost(product)
+  }
+}
+
+fn ProductColumn.total(self, products: [Product], sales_value: SignedMoney) -> Text {
+  proved require products.sum(product => product.weight).units <= Int.max_value()
+  proved require products.sum(product => product.cost).units <= Int.max_value()
+  proved require every product in products { product.own_cost <= product.cost }
+  claim never panics
+
+  match self {
+    :product => "Total"
+    :weight => "{products.sum(product => product.weight)}"
+    :sales_value => "{sales_value}"
+    :shared_cost => "{products.sum(product => product.shared_cost())}"
+    :own_cost => "{products.sum(product => product.own_cost)}"
+    :cost => "{products.sum(product => product.cost)}"
+    :price | :unit_cost => ""
+  }
 }
 
 fn unit_cost(product: Product) -> Text {
@@ -113,7 +163,7 @@ fn weight_table(settled: Account, purchase: Purchase) -> Text {
     rows.push([label, "{weight}", percent_of(weight, whole)])
   }
 
-  named_rows(rows)
+  unicode.format_table(rows, [:left, :right, :right])
 }
 
 fn percent_of(part: Weight, whole: Weight) -> Text {
@@ -125,32 +175,30 @@ fn percent_of(part: Weight, whole: Weight) -> Text {
   "{percent}%"
 }
 
-// Shows which step any unexplained weight went missing in. The heading comes last, where a grind
-// of many sources doesn't widen every other row.
+// Shows which step any unexplained weight went missing in.
 fn step_table(written: Sheet, settled: Account, has_additions: Bool) -> Text {
   proved require settled.balances.size == written.steps.size
 
-  var headings: List<Text> = ["Line", "Source", "Pieces", "Drip", "Unexplained", "Step"]
-  if has_additions { headings.insert(2, "Added") }
-  var alignments = List.filled(headings.size - 1, unicode.Align.right)
-  alignments.push(:left)
-
-  var rows: List<List<Text>> = [headings]
+  columns = StepColumn.all.filter(column => has_additions or not column.is_for_additions)
+  var rows: List<List<Text>> = [columns.map(column => Text(column.heading))]
   for at, next in written.steps {
     balance = settled.balances[at]
-    var row: List<Text> = [
-      "{next.line}",
-      "{balance.sources}",
-      "{balance.pieces}",
-      "{balance.drip}",
-      "{balance.unexplained}",
-      "{next.verb.name} {next.step.sources.map(describe_source).join(" + ")}",
-    ]
-    if has_additions { row.insert(2, "{balance.added}") }
-    rows.push(row)
+    rows.push(columns.map(column => column.cell(next, balance)))
   }
 
-  unicode.format_table(rows, alignments)
+  unicode.format_table(rows, columns.map(column => column.align))
+}
+
+fn StepColumn.cell(self, written: WrittenStep, balance: Balance) -> Text {
+  match self {
+    :line => "{written.line}"
+    :sources => "{balance.sources}"
+    :added => "{balance.added}"
+    :pieces => "{balance.pieces}"
+    :drip => "{balance.drip}"
+    :unexplained => "{balance.unexplained}"
+    :step => "{written.verb.name} {written.step.sources.map(describe_source).join(" + ")}"
+  }
 }
 
 fn describe_source(source: Source) -> Text {
@@ -173,11 +221,6 @@ fn unused_prices(written: Sheet, settled: Account) -> List<Text> {
   written.prices.filter_map((name, listing) => {
     if listing.fate is :sold(_) and not sold.has(name) { some(name) } else { none }
   })
-}
-
-// Formats a column of names, and then up to seven of numbers.
-fn named_rows(rows: [List<Text>]) -> Text {
-  unicode.format_table(rows, [:left, :right, :right, :right, :right, :right, :right, :right])
 }
 
 fn too_large(what: Str) -> Problem {
