@@ -122,13 +122,16 @@ fn ProductColumn.total(self, products: [Product], sales_value: SignedMoney) -> T
   proved require every product in products { product.own_cost <= product.cost }
   claim never panics
 
+  cost = products.sum(product => product.cost)
+  prove products.sum(product => product.own_cost) <= cost
+  own_cost = products.sum(product => product.own_cost)
   match self {
     :product => "Total"
     :weight => "{products.sum(product => product.weight)}"
     :sales_value => "{sales_value}"
-    :shared_cost => "{products.sum(product => product.shared_cost())}"
-    :own_cost => "{products.sum(product => product.own_cost)}"
-    :cost => "{products.sum(product => product.cost)}"
+    :shared_cost => "{cost - own_cost}"
+    :own_cost => "{own_cost}"
+    :cost => "{cost}"
     :price | :unit_cost => ""
   }
 }
