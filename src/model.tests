@@ -1,6 +1,6 @@
 // Compares the whole printed report, or the message, with a plain model of the spec, which calls
-// none of the program's code. It works in whole grams and cents, and keeps every piece apart
-// instead of pooling them.
+// none of the program's code. It works in whole grams and cents. Where the program pools pieces of
+// one name, the model keeps each apart as a Lot, and uses the earliest first.
 import random
 import ./account
 import ./report
@@ -29,12 +29,21 @@ type Cents = Int where 0 <= it <= 500_000
 type Unit = kg | lb
 type Verb = cut | grind
 
-type Basis = whole | by_weight
-type Place = Int where 0 <= it <= 3
+type Charge = whole | by_weight  // Whether an addition is written with "for" or with "at".
+
+const last_place = 3
+
+type Place = Int where 0 <= it <= last_place
 
 // Its label is one of the pieces' names. It's written above the piece at `place`, or below them
 // all.
-data DrawnAddition { label: TypedName, grams: AddedGrams, basis: Basis, cents: Cents, place: Place }
+data DrawnAddition {
+  label: TypedName,
+  grams: AddedGrams,
+  charge: Charge,
+  cents: Cents,
+  place: Place,
+}
 
 // A part is drawn as tenths of what there is, so it may be 0, all of it or too much.
 data DrawnStep {
@@ -61,10 +70,24 @@ data DrawnSheet {
   unlisted: Name?,
 }
 
-data ModelPiece { name: Name, grams: Int }
+data ModelSource { name: Name, spelling: Spelling, whole: Int, part: Int? }
+data ModelPiece { name: Name, spelling: Spelling, grams: Int, place: Int }
 data ModelAddition { line: Int, label: Text, grams: Int, cents: Int }
-data ModelSource { name: Name, whole: Int, part: Int? }
-data ModelStep { sources: List<ModelSource>, added_cents: Int, pieces: List<ModelPiece> }
+
+// A drawn step, with its sources picked and its weights worked out.
+data ModelStep {
+  line: Int,
+  verb: Verb,
+  sources: List<ModelSource>,
+  additions: List<DrawnAddition>,
+  pieces: List<ModelPiece> = [],
+  drips: List<Int> = [],
+}
+
+// One piece as a step made it, and how much of it later steps used. The purchase is step -1. A lot
+// that weighs nothing is still on hand until a step names it.
+data Lot { name: Name, made_by: Int, grams: Int, used: Int = 0, is_on_hand: Bool = true }
+
 data ModelProduct { name: Name, grams: Int, price: Int }
 data ModelListing { name: Name, price: Cents? }
 
@@ -79,7 +102,7 @@ data Model {
   unit: Unit,
   weight: Grams,
   cost: Cents,
-  pieces: List<ModelPiece>,
+  lots: List<Lot>,
   text: Text = "",
   listings: List<ModelListing> = [],
   first_spellings: List<(Name, Text)> = [(:carcass, "carcass")],
@@ -87,9 +110,6 @@ data Model {
   last_made: [Int?; 5] = [none; 5],
   steps: List<ModelStep> = [],
   additions: List<ModelAddition> = [],
-  step_rows: List<List<Text>> = [],
-  drip: Int = 0,
-  unexplained: Int = 0,
   bad_step: Problem? = none,
 }
 
@@ -113,6 +133,8 @@ fn Model.shown(self, name: Name) -> Text {
   @first_spellings.first_where(((other, _)) => other == name)?.1 else panic("it was typed")
 }
 
+fn Model.next_line(self) -> Int { @text.count("\n") + 1 }
+
 fn Model.add_purchase(edit self) {
   @text.add("purchase:\nunit = {@unit.name}\nweight = {kilos(@weight)}\ncost = {dollars(@cost)}\n")
 }
@@ -129,13 +151,13 @@ fn Model.add_prices(edit self, drawn: DrawnSheet, is_above_steps: Bool) {
 }
 
 fn DrawnAddition.cost(self) -> Int {
-  if @basis is :whole { @cents } else { rounded(@grams * @cents, 1000) }
+  if @charge is :whole { @cents } else { rounded(@grams * @cents, 1000) }
 }
 
 fn Model.write_additions(edit self, additions: [DrawnAddition], place: Int) {
   for addition in additions.filter(each_addition => each_addition.place == place) {
-    line = @text.count("\n") + 1
-    word = if addition.basis is :whole { "for" } else { "at" }
+    line = @next_line()
+    word = if addition.charge is :whole { "for" } else { "at" }
     @text.add(
       "+ {addition.label.as_typed()} = {kilos(addition.grams)} {word} {dollars(addition.cents)}\n"
     )
@@ -148,85 +170,108 @@ fn Model.write_additions(edit self, additions: [DrawnAddition], place: Int) {
   }
 }
 
+fn ModelSource.taken(self) -> Int { @part else @whole }
+
 fn ModelSource.written_with(self, name: Str) -> Text {
   if @part is some(grams) { "{kilos(grams)} of {name}" } else { name }
 }
 
-fn Model.add_step(edit self, step: DrawnStep) {
-  first = @pieces.get(Int(step.source) % max(@pieces.size, 1))?.name else Name.carcass
-  var typed_sources: List<TypedName> = [TypedName { name: first, spelling: step.source_spelling }]
-  typed_sources.append(step.other_sources.filter_map(other => other))
-  line = @text.count("\n") + 1
-  var sources = List<ModelSource>(), spelled = List<Text>()
+fn ModelStep.taken(self) -> Int { @sources.sum(source => source.taken()) }
+fn ModelStep.added(self) -> Int { @additions.sum(addition => addition.grams) }
+fn ModelStep.made(self) -> Int { @pieces.sum(piece => piece.grams) }
+fn ModelStep.missing(self) -> Int { @taken() + @added() - @made() - @drips.sum() }
+
+// Writes the step on the sheet, and takes it unless it has a mistake.
+fn Model.add_step(edit self, drawn: DrawnStep) {
+  step = @work_out(drawn)
+  @write_step(step)
+  if (@mistake_in(step.sources) else step.weight_mistake(@unit.name)) is some(message) {
+    @bad_step = Problem { line: step.line, message }
+    return
+  }
+
+  @move_weight(step)
+  @steps.push(step)
+}
+
+// The first source is one that's on hand, if there is any.
+fn Model.pick_sources(self, drawn: DrawnStep) -> List<ModelSource> {
+  on_hand = @lots.filter(lot => lot.is_on_hand)
+  first = on_hand.get(Int(drawn.source) % max(on_hand.size, 1))?.name else Name.carcass
+  var typed_sources: List<TypedName> = [TypedName { name: first, spelling: drawn.source_spelling }]
+  typed_sources.append(drawn.other_sources.filter_map(other => other))
+  var sources = List<ModelSource>()
   for at, typed in typed_sources {
     whole = @grams_of(typed.name)
 
     // A piece with no weight counts as 1 g, or any part of it would just be refused for being 0.
-    part = step.parts[at].map(tenths => max(whole, 1) * tenths / 10)
-    source = ModelSource { name: typed.name, whole, part }
-    spelled.push(source.written_with(@spell(typed)))
-    sources.push(source)
+    part = drawn.parts[at].map(tenths => max(whole, 1) * tenths / 10)
+    sources.push(ModelSource { name: typed.name, spelling: typed.spelling, whole, part })
+  }
+
+  sources
+}
+
+// Each piece, and then each drip, weighs its tenths of what is still missing.
+fn Model.work_out(self, drawn: DrawnStep) -> ModelStep {
+  var step = ModelStep {
+    line: @next_line(),
+    verb: drawn.verb,
+    sources: @pick_sources(drawn),
+    additions: drawn.additions.filter_map(addition => addition),
+  }
+
+  for place, piece in drawn.pieces {
+    (typed, tenths) = piece else continue
+    grams = max(step.missing(), 0) * tenths / 10
+    step.pieces.push(ModelPiece { name: typed.name, spelling: typed.spelling, grams, place })
+  }
+
+  for tenths in drawn.drips.filter_map(drip => drip) {
+    step.drips.push(max(step.missing(), 0) * tenths / 10)
+  }
+
+  step
+}
+
+fn Model.write_step(edit self, step: ModelStep) {
+  var spelled = List<Text>()
+  for source in step.sources {
+    typed = @spell(TypedName { name: source.name, spelling: source.spelling })
+    spelled.push(source.written_with(typed))
   }
 
   @text.add("{step.verb.name} {spelled.join(" + ")}:\n")
-
-  source_mistake = @mistake_in(sources)
-  used = sources.sum(source => source.part else source.whole)
-  for source in sources {
-    @pieces.retain(piece => piece.name != source.name)
-    rest = source.whole - (source.part else source.whole)
-    if rest > 0 { @pieces.push(ModelPiece { name: source.name, grams: rest }) }
-    @last_used[Int(source.name)] = line
+  for place in 0..last_place {
+    @write_additions(step.additions, place)
+    piece = step.pieces.first_where(each_piece => each_piece.place == place) else continue
+    typed = @spell(TypedName { name: piece.name, spelling: piece.spelling })
+    @text.add("{typed} = {kilos(piece.grams)}\n")
   }
 
-  additions = step.additions.filter_map(addition => addition)
-  added = additions.sum(addition => addition.grams)
-  var made = 0, drip = 0, new_pieces = List<ModelPiece>()
-  for place, piece in step.pieces {
-    @write_additions(additions, place)
-    (typed, tenths) = piece else continue
-    grams = max(used + added - made, 0) * tenths / 10
-    name = @spell(typed)
-    @text.add("{name} = {kilos(grams)}\n")
-    new_pieces.push(ModelPiece { name: typed.name, grams })
-    @last_made[Int(typed.name)] = line
-    made += grams
+  for grams in step.drips { @text.add("drip = {kilos(grams)}\n") }
+  @write_additions(step.additions, last_place)
+}
+
+// Takes each source from the earliest lots that still have some, and makes a lot of each piece.
+fn Model.move_weight(edit self, step: ModelStep) {
+  for source in step.sources {
+    var wanted = source.taken()
+    for edit lot in @lots {
+      if lot.name != source.name { continue }
+      grams = min(wanted, lot.grams - lot.used)
+      lot.used += grams
+      lot.is_on_hand = lot.used < lot.grams
+      wanted -= grams
+    }
+
+    @last_used[Int(source.name)] = step.line
   }
 
-  for tenths in step.drips.filter_map(part => part) {
-    grams = max(used + added - made - drip, 0) * tenths / 10
-    @text.add("drip = {kilos(grams)}\n")
-    drip += grams
+  for piece in step.pieces {
+    @lots.push(Lot { name: piece.name, made_by: @steps.size, grams: piece.grams })
+    @last_made[Int(piece.name)] = step.line
   }
-
-  @write_additions(additions, step.pieces.size)
-  @pieces.extend(new_pieces)
-  @steps.push(ModelStep {
-    sources,
-    added_cents: additions.sum(addition => addition.cost()),
-    pieces: new_pieces,
-  })
-
-  too_heavy = weight_mistake(used + added, made, drip, @unit.name, not additions.is_empty())
-  if (source_mistake else too_heavy) is some(message) {
-    @bad_step = Problem { line, message }
-    return
-  }
-
-  missing = used + added - made - drip
-  shown = sources.map(source => source.written_with(@shown(source.name)))
-  heading = "{step.verb.name} {shown.join(" + ")}"
-  @step_rows.push([
-    "{line}",
-    kilos(used),
-    kilos(added),
-    kilos(made),
-    kilos(drip),
-    kilos(missing),
-    heading,
-  ])
-  @drip += drip
-  @unexplained += missing
 }
 
 fn Model.mistake_in(self, sources: [ModelSource]) -> Text? {
@@ -257,7 +302,9 @@ fn Model.mistake_in(self, sources: [ModelSource]) -> Text? {
   none
 }
 
-fn weight_mistake(used: Int, made: Int, drip: Int, unit: Str, has_additions: Bool) -> Text? {
+fn ModelStep.weight_mistake(self, unit: Str) -> Text? {
+  (used, made, drip) = (@taken() + @added(), @made(), @drips.sum())
+  has_additions = not @additions.is_empty()
   (source, verb) = if has_additions { ("source and additions", "are") } else { ("source", "is") }
   if made > used {
     "the pieces weigh {kilos(made)} {unit}, but their {source} {verb} only {kilos(used)} {unit}"
@@ -268,10 +315,10 @@ fn weight_mistake(used: Int, made: Int, drip: Int, unit: Str, has_additions: Boo
   }
 }
 
-fn Model.has(self, name: Name) -> Bool { @pieces.any(piece => piece.name == name) }
+fn Model.has(self, name: Name) -> Bool { @lots.any(lot => lot.name == name and lot.is_on_hand) }
 
 fn Model.grams_of(self, name: Name) -> Int {
-  @pieces.filter(piece => piece.name == name).sum(piece => piece.grams)
+  @lots.filter(lot => lot.name == name).sum(lot => lot.grams - lot.used)
 }
 
 fn Model.products(self) -> List<ModelProduct> {
@@ -302,31 +349,6 @@ fn model_shares(cost: Int, values: [Int]) -> List<Int> {
   shares
 }
 
-// What one step made of a piece, and how much of that later steps used. The purchase is step -1.
-data Lot { name: Name, made_by: Int, grams: Int, used: Int = 0 }
-
-// Takes each source from the earliest lots that still have some.
-fn Model.lots(self) -> List<Lot> {
-  var lots: List<Lot> = [Lot { name: :carcass, made_by: -1, grams: @weight }]
-  for at, step in @steps {
-    for source in step.sources {
-      var wanted = source.part else source.whole
-      for edit lot in lots {
-        if lot.name != source.name { continue }
-        grams = min(wanted, lot.grams - lot.used)
-        lot.used += grams
-        wanted -= grams
-      }
-    }
-
-    for piece in step.pieces {
-      lots.push(Lot { name: piece.name, made_by: at, grams: piece.grams })
-    }
-  }
-
-  lots
-}
-
 fn Model.is_discarded(self, name: Name) -> Bool {
   @listings.any(listing => listing.name == name and listing.price is none)
 }
@@ -335,15 +357,14 @@ fn Model.is_discarded(self, name: Name) -> Bool {
 fn Model.used_from(self, at: Int, name: Name) -> Int {
   @steps[at..]
     .flat_map(step => step.sources.filter(source => source.name == name))
-    .sum(source => source.part else source.whole)
+    .sum(source => source.taken())
 }
 
 // Returns the added cost that each Name ends up with, and that of the spoiled batches.
 fn Model.follow_added_cost(self) -> ([Int; 5], Int) {
-  lots = @lots()
-  var carried = [0; 5], stranded = 0
+  var carried = [0; 5], spoiled_cents = 0
   for at, step in @steps {
-    var cents = step.added_cents
+    var cents = step.additions.sum(addition => addition.cost())
     for source in step.sources {
       had = carried[Int(source.name)]
       out_of = if @is_discarded(source.name) {
@@ -361,18 +382,18 @@ fn Model.follow_added_cost(self) -> ([Int; 5], Int) {
     for piece in step.pieces { _ = takers.push_unique(piece.name) }
 
     weights = takers.map(name => {
-      made = lots.filter(lot => lot.name == name and lot.made_by == at)
+      made = @lots.filter(lot => lot.name == name and lot.made_by == at)
       made.sum(lot => if @is_discarded(name) { lot.used } else { lot.grams })
     })
 
     if weights.sum() == 0 {
-      stranded += cents
+      spoiled_cents += cents
     } else {
       for place, share in model_shares(cents, weights) { carried[Int(takers[place])] += share }
     }
   }
 
-  (carried, stranded)
+  (carried, spoiled_cents)
 }
 
 fn Model.added_grams(self) -> Int { @additions.sum(addition => addition.grams) }
@@ -416,12 +437,12 @@ fn lay_out(rows: [List<Text>], name_column: Int) -> Text {
 fn Model.product_table(self) -> Text {
   unit = @unit.name
   products = @products()
-  (carried, stranded) = @follow_added_cost()
+  (carried, spoiled_cents) = @follow_added_cost()
   values = products.map(product => product.grams * product.price)
   margins = products.map(
     product => max(product.grams * product.price - carried[Int(product.name)] * 1000, 0)
   )
-  shares = model_shares(@cost + stranded, if margins.sum() == 0 { values } else { margins })
+  shares = model_shares(@cost + spoiled_cents, if margins.sum() == 0 { values } else { margins })
   var rows: List<List<Text>> = [
     ["Product", unit, "Price/{unit}", "Sales value", "Shared", "Own", "Cost", "Cost/{unit}"],
   ]
@@ -449,8 +470,8 @@ fn Model.product_table(self) -> Text {
     kilos(sold_grams),
     "",
     dollars(total_value),
-    dollars(@cost + stranded),
-    dollars(@added_cents() - stranded),
+    dollars(@cost + spoiled_cents),
+    dollars(@added_cents() - spoiled_cents),
     dollars(@cost + @added_cents()),
   ])
   lay_out(@only_with_additions(rows, 4, 6), 0)
@@ -470,10 +491,31 @@ fn Model.weight_table(self) -> Text {
     }
   }
 
-  rows.push(@weight_row("Drip", @drip))
-  rows.push(@weight_row("Unexplained", @unexplained))
+  rows.push(@weight_row("Drip", @steps.sum(step => step.drips.sum())))
+  rows.push(@weight_row("Unexplained", @steps.sum(step => step.missing())))
   rows.push(@weight_row("Total", @weight + @added_grams()))
   lay_out(rows, 0)
+}
+
+fn Model.step_row(self, step: ModelStep) -> List<Text> {
+  shown = step.sources.map(source => source.written_with(@shown(source.name)))
+  [
+    "{step.line}",
+    kilos(step.taken()),
+    kilos(step.added()),
+    kilos(step.made()),
+    kilos(step.drips.sum()),
+    kilos(step.missing()),
+    "{step.verb.name} {shown.join(" + ")}",
+  ]
+}
+
+fn Model.step_table(self) -> Text {
+  headings: List<List<Text>> = [
+    ["Line", "Source", "Added", "Pieces", "Drip", "Unexplained", "Step"],
+  ]
+  rows = @only_with_additions(headings + @steps.map(step => @step_row(step)), 2, 3)
+  lay_out(rows, rows[0].size - 1)
 }
 
 fn Model.report(self) -> Text {
@@ -483,14 +525,7 @@ fn Model.report(self) -> Text {
   }
 
   text.add("\n{@product_table()}\n{@weight_table()}")
-  if not @step_rows.is_empty() {
-    headings: List<List<Text>> = [
-      ["Line", "Source", "Added", "Pieces", "Drip", "Unexplained", "Step"],
-    ]
-    rows = @only_with_additions(headings + @step_rows, 2, 3)
-    text.add("\n{lay_out(rows, rows[0].size - 1)}")
-  }
-
+  if not @steps.is_empty() { text.add("\n{@step_table()}") }
   if not @additions.is_empty() {
     var rows: List<List<Text>> = [["Line", @unit.name, "Cost", "Addition"]]
     for addition in @additions {
@@ -500,9 +535,9 @@ fn Model.report(self) -> Text {
     text.add("\n{lay_out(rows, 3)}")
   }
 
-  (_, stranded) = @follow_added_cost()
-  if stranded > 0 {
-    text.add("\nAdded cost shared by all: {dollars(stranded)}\n")
+  (_, spoiled_cents) = @follow_added_cost()
+  if spoiled_cents > 0 {
+    text.add("\nAdded cost shared by all: {dollars(spoiled_cents)}\n")
   }
 
   unused = @listings.filter(listing => listing.price is not none and not @has(listing.name))
@@ -520,11 +555,11 @@ fn printed_report(text: Str) -> Text {
 
 fn Model.problem(self) -> Problem? {
   if @bad_step is some(problem) { return problem }
-  for piece in @pieces {
-    if not @listings.any(listing => listing.name == piece.name) {
+  for lot in @lots {
+    if lot.is_on_hand and not @listings.any(listing => listing.name == lot.name) {
       return Problem {
-        line: @last_made[Int(piece.name)],
-        message: "\"{@shown(piece.name)}\" is left after cutting, so it needs a price or \"discard\" under \"prices:\"",
+        line: @last_made[Int(lot.name)],
+        message: "\"{@shown(lot.name)}\" is left after cutting, so it needs a price or \"discard\" under \"prices:\"",
       }
     }
   }
@@ -553,7 +588,7 @@ fn check_sheet(drawn: DrawnSheet) {
     unit: drawn.unit,
     weight: drawn.weight,
     cost: drawn.cost,
-    pieces: [ModelPiece { name: :carcass, grams: drawn.weight }],
+    lots: [Lot { name: :carcass, made_by: -1, grams: drawn.weight }],
   }
 
   if not drawn.is_purchase_last { model.add_purchase() }
@@ -567,22 +602,22 @@ fn check_sheet(drawn: DrawnSheet) {
   }
 }
 
-// Nearly every long sheet is drawn with some addition, so each is also tried with none.
-fn check_with_and_without_additions(take drawn: DrawnSheet) {
-  check_sheet(drawn)
-  for edit step in drawn.steps { step.additions = [none; 2] }
-  check_sheet(drawn)
-}
+// Nearly every long sheet is drawn with some part and some addition, so each is also tried without
+// one kind, the other and both.
+fn check_with_and_without_parts_and_additions(drawn: DrawnSheet) {
+  for (has_parts, has_additions) in [(true, true), (true, false), (false, true), (false, false)] {
+    var variant = copy drawn
+    for edit step in variant.steps {
+      if not has_parts { step.parts = [none; 3] }
+      if not has_additions { step.additions = [none; 2] }
+    }
 
-// The same goes for parts.
-fn check_with_and_without_parts(take drawn: DrawnSheet) {
-  check_with_and_without_additions(drawn)
-  for edit step in drawn.steps { step.parts = [none; 3] }
-  check_with_and_without_additions(drawn)
+    check_sheet(variant)
+  }
 }
 
 test "the report or the message agrees with the model" (drawn: DrawnSheet) {
-  check_with_and_without_parts(drawn)
+  check_with_and_without_parts_and_additions(drawn)
 }
 
 // Generated values lean toward 0 and the ends of their ranges, so those sheets seldom end with
@@ -642,7 +677,7 @@ fn busy_addition(edit rng: random.Rng, is_round: Bool) -> DrawnAddition? {
   DrawnAddition {
     label: any_name(edit rng),
     grams: if is_round { 500 * rng.below(3) } else { rng.below(20_000) },
-    basis: Basis.all[rng.below(2)],
+    charge: Charge.all[rng.below(2)],
     cents: if is_round { rng.below(150) } else { rng.below(20_000) },
     place: rng.below(4),
   }
@@ -653,7 +688,7 @@ fn any_name(edit rng: random.Rng) -> TypedName {
 }
 
 test "sheets with many products agree with the model" (seed: u64) {
-  check_with_and_without_parts(busy_sheet(seed, discards_in_five: 1))
+  check_with_and_without_parts_and_additions(busy_sheet(seed, discards_in_five: 1))
 }
 
 test "sheets that use parts of discarded pieces agree with the model" (seed: u64) {
