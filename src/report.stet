@@ -2,13 +2,15 @@
 import printf
 import unicode { Align }
 import ./account { Account }
-import ./amounts { SignedMoney, SignedWeight, Weight }
+import ./amounts { Money, SignedMoney, SignedWeight, Weight }
 import ./costing { Product }
 import ./cutting { Balance, Source }
 import ./sections { Problem }
 import ./sheet { Purchase, Sheet, WrittenStep }
 
 type Percent = Decimal(1)
+
+data Totals { weight: Weight, sales_value: SignedMoney, own_cost: Money, cost: Money }
 
 // The columns of two tables, from left to right. Some are shown only if the sheet has additions.
 table ProductColumn | align: Align | is_for_additions: Bool {
@@ -86,7 +88,15 @@ fn product_table(products: [Product], unit: Str, has_additions: Bool) -> Text {
     rows.push(columns.map(column => column.cell(product, value)))
   }
 
-  rows.push(columns.map(column => column.total(products, total_value)))
+  prove products.sum(product => product.own_cost) <= products.sum(product => product.cost)
+  totals = Totals {
+    weight: products.sum(product => product.weight),
+    sales_value: total_value,
+    own_cost: products.sum(product => product.own_cost),
+    cost: products.sum(product => product.cost),
+  }
+
+  rows.push(columns.map(column => column.total(totals)))
   unicode.format_table(rows, columns.map(column => column.align))
 }
 
@@ -116,22 +126,14 @@ fn ProductColumn.cell(self, product: Product, sales_value: SignedMoney) -> Text 
   }
 }
 
-fn ProductColumn.total(self, products: [Product], sales_value: SignedMoney) -> Text {
-  proved require products.sum(product => product.weight).units <= Int.max_value()
-  proved require products.sum(product => product.cost).units <= Int.max_value()
-  proved require every product in products { product.own_cost <= product.cost }
-  claim never panics
-
-  cost = products.sum(product => product.cost)
-  prove products.sum(product => product.own_cost) <= cost
-  own_cost = products.sum(product => product.own_cost)
+fn ProductColumn.total(self, totals: Totals) -> Text {
   match self {
     :product => "Total"
-    :weight => "{products.sum(product => product.weight)}"
-    :sales_value => "{sales_value}"
-    :shared_cost => "{cost - own_cost}"
-    :own_cost => "{own_cost}"
-    :cost => "{cost}"
+    :weight => "{totals.weight}"
+    :sales_value => "{totals.sales_value}"
+    :shared_cost => "{totals.cost - totals.own_cost}"
+    :own_cost => "{totals.own_cost}"
+    :cost => "{totals.cost}"
     :price | :unit_cost => ""
   }
 }
